@@ -1,0 +1,23 @@
+// Builds trust setups for the tests.
+import ./group { Chapter, Group }
+import ./trust { Trust }
+
+// Takes each chapter's slices, as lists of peers.
+pub fn trust_of(chapters: List<List<List<Chapter>>>) -> Trust {
+  var trust = Trust.empty()
+  for chapter, slices in chapters {
+    trust.slices[chapter] = slices.map(peers => Group.of(peers).plus(chapter))
+  }
+
+  trust
+}
+
+// Four chapters, each of which trusts any two of the other three.
+pub fn three_of_four() -> Trust {
+  trust_of([
+    [[1, 2], [1, 3], [2, 3]],
+    [[0, 2], [0, 3], [2, 3]],
+    [[0, 1], [0, 3], [1, 3]],
+    [[0, 1], [0, 2], [1, 2]],
+  ])
+}

@@ -1,0 +1,69 @@
+// Slices, and the quorums and blocking sets that arise from them.
+import ./group { Chapter, Group, all_groups, max_chapters }
+
+// The slices of each chapter. A chapter that doesn't exist, or hasn't been heard from, has none,
+// and so it's in no quorum.
+pub data Trust { slices: List<List<Group>> } where slices.size == max_chapters
+
+pub fn Trust.empty() -> Trust { Trust { slices: List.filled(max_chapters, List<Group>()) } }
+
+// The spec's definition: a quorum isn't empty, and contains a full slice for each of its members.
+pub spec fn is_quorum(trust: Trust, group: Group) -> Bool {
+  (any member: Chapter { group.has(member) }) and every member: Chapter {
+    if group.has(member) {
+      any slice in trust.slices[member] { is_subset(slice, group) }
+    }
+  }
+}
+
+pub spec fn is_subset(part: Group, whole: Group) -> Bool {
+  every chapter: Chapter {
+    if part.has(chapter) { whole.has(chapter) }
+  }
+}
+
+pub spec fn intersect(left: Group, right: Group) -> Bool {
+  any chapter: Chapter { left.has(chapter) and right.has(chapter) }
+}
+
+pub fn Trust.has_quorum(self, group: Group) -> Bool {
+  claim result == is_quorum(self, group)
+
+  for member in 0..max_chapters {
+    if group.has(member) and not @slices[member].any(slice => group.includes(slice)) {
+      return false
+    }
+  }
+
+  not group.is_empty()
+}
+
+// Finds a quorum that's made only of chapters from `within`, and has all those of `around`. No
+// smaller part of the result would do, so it names nobody needlessly.
+pub fn Trust.find_quorum(self, within: Group, around: Group = Group {}) -> Group? {
+  claim if result is some(quorum) {
+    is_quorum(self, quorum) and is_subset(quorum, within) and is_subset(around, quorum)
+  }
+
+  claim if result is none {
+    every group: Group {
+      not (is_quorum(self, group) and is_subset(group, within) and is_subset(around, group))
+    }
+  }
+
+  for group in all_groups() {
+    if within.includes(group) and group.includes(around) and @has_quorum(group) { return group }
+  }
+
+  none
+}
+
+// A group blocks a chapter if it has a member in each of the chapter's slices, so that the chapter
+// could never be convinced without it.
+pub fn Trust.is_blocked_by(self, chapter: Chapter, group: Group) -> Bool {
+  claim result
+    == (not @slices[chapter].is_empty()
+      and every slice in @slices[chapter] { intersect(slice, group) })
+
+  not @slices[chapter].is_empty() and @slices[chapter].all(slice => slice.overlaps(group))
+}
