@@ -38,6 +38,12 @@ pub fn Group.plus(self, chapter: Chapter) -> Group {
   Group { bits: @bits | (1 << chapter) }
 }
 
+pub fn Group.complement(self) -> Group {
+  claim every chapter: Chapter { result.has(chapter) == not @has(chapter) }
+
+  Group { bits: @bits ^ (group_count - 1) }
+}
+
 pub fn Group.is_empty(self) -> Bool {
   claim result == every chapter: Chapter { not @has(chapter) }
 
