@@ -1,0 +1,129 @@
+// Reads the council's file. README.md describes the format.
+import ./group { Chapter, Group, all_groups, max_chapters }
+import ./trust { Trust }
+
+pub data Agenda {
+  names: List<Text>,  // Each chapter's name, in the file's order.
+  trust: Trust,
+}
+
+pub type Error = no_chapters | at_line(Int, Problem)
+
+pub type Problem =
+  | unprintable
+  | unknown_keyword
+  | no_colon
+  | bad_name(Text)
+  | too_many_chapters
+  | repeated_chapter(Text)
+  | unknown_chapter(Text)
+  | listed_twice(Text)
+  | empty_slice
+  | bad_threshold
+
+pub fn Error.message(self) -> Text {
+  match self {
+    :no_chapters => "there are no chapters"
+    :at_line(number, problem) => "line {number}: {problem.message()}"
+  }
+}
+
+fn Problem.message(self) -> Text {
+  match self {
+    :unprintable => "there's a character that can't be printed"
+    :unknown_keyword => "expected 'chapter'"
+    :no_colon => "expected a name, a colon and then chapters"
+    :bad_name(name) => "'{name}' isn't one word with no digit at its start and no | or @"
+    :too_many_chapters => "there can't be more than {max_chapters} chapters"
+    :repeated_chapter(name) => "there's already a chapter called {name}"
+    :unknown_chapter(name) => "there's no chapter called {name}"
+    :listed_twice(name) => "{name} is listed twice"
+    :empty_slice => "a slice is empty; a chapter that needs nobody else lists itself"
+    :bad_threshold => "expected 'N of' and then at least N chapters, where N is 1 or more"
+  }
+}
+
+pub fn parse(text: Str) -> Agenda fails Error {
+  // The names are read first, since a slice may name a chapter that comes later.
+  var names = List<Text>()
+  for_each_entry(text, (keyword, rest) => {
+    if keyword == "chapter" { add_name(edit names, cut_label(rest).0) }
+  })
+
+  var agenda = Agenda { names, trust: Trust.empty() }
+  for_each_entry(text, (keyword, rest) => {
+    match keyword {
+      "chapter" => agenda.add_slices(rest)
+      else => fail Problem.unknown_keyword
+    }
+  })
+
+  if agenda.names.is_empty() { fail Error.no_chapters }
+  agenda
+}
+
+// Passes on the first word and the rest of each line that isn't blank or a comment.
+fn for_each_entry(text: Str, handle: fn(Str, Str) fails Problem) fails Error {
+  for index, raw_line in text.trim_prefix("\u{feff}").lines() {
+    spaced = raw_line.replace("\t", " ")
+    line = spaced.trim()
+    if line.is_empty() or line.starts_with("#") { continue }
+    if line.chars.any(c => c.is_unsafe_to_print()) { fail Error.at_line(index + 1, :unprintable) }
+    (keyword, rest) = line.cut(' ')
+    handle(keyword, (rest else "").trim()) catch problem { fail Error.at_line(index + 1, problem) }
+  }
+}
+
+// Cuts at the last colon, since a tag such as sidewalk:left may have its own.
+fn cut_label(entry: Str) -> (Str, Str) {
+  (label, some(chapters)) = entry.cut_last(':') else fail Problem.no_colon
+  if label.is_blank() { fail Problem.no_colon }
+  (label.trim(), chapters)
+}
+
+fn add_name(edit names: List<Text>, name: Str) {
+  if name[0].is_digit() or name.has(' ') or name.has(':') or name.has('|') or name.has('@') {
+    fail Problem.bad_name(name)
+  }
+
+  if names.has(name) { fail Problem.repeated_chapter(name) }
+  if names.size == max_chapters { fail Problem.too_many_chapters }
+  names.push(name)
+}
+
+pub fn Agenda.chapter_named(self, name: Str) -> Chapter? { Chapter.of(try @names.find(name)) }
+
+fn Agenda.known_chapter(self, name: Str) -> Chapter {
+  @chapter_named(name) else fail Problem.unknown_chapter(name)
+}
+
+fn Agenda.add_slices(edit self, entry: Str) {
+  (name, alternatives) = cut_label(entry)
+  chapter = @known_chapter(name)
+  for alternative in alternatives.split('|') {
+    for peers in @read_alternative(alternative.words().list()) {
+      _ = @trust.slices[chapter].push_unique(peers.plus(chapter))
+    }
+  }
+}
+
+// Reads "a b c", which is one slice, or "2 of a b c", which is short for each way to pick two.
+fn Agenda.read_alternative(self, words: [Str]) -> List<Group> {
+  first = words.first() else fail Problem.empty_slice
+  if not first[0].is_digit() { return [@read_group(words)] }
+  needed = first.to_int() else fail Problem.bad_threshold
+  if words.get(1) != "of" or not (1 <= needed <= words.size - 2) { fail Problem.bad_threshold }
+  pool = @read_group(words[2..])
+  all_groups().filter(peers => pool.includes(peers) and peers.members().size == needed)
+}
+
+fn Agenda.read_group(self, names: [Str]) -> Group {
+  var group = Group {}
+  for name in names {
+    chapter = @known_chapter(name)
+    if group.has(chapter) { fail Problem.listed_twice(name) }
+    group = group.plus(chapter)
+  }
+
+  group
+}

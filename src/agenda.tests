@@ -1,0 +1,61 @@
+import ./helpers { three_of_four, trust_of }
+
+fn complaint(text: Str) -> Text {
+  _ = parse(text) catch e { return e.message() }
+  "no complaint"
+}
+
+test "a chapter is in its own slices, which may name later chapters" {
+  agenda =
+    parse("\u{feff}# Comment\r\n\r\nchapter a: b Québec | b|b a\n chapter\tb : b\nchapter Québec:a")
+  expect agenda.names == ["a", "b", "Québec"]
+  expect agenda.trust == trust_of([[[1, 2], [1]], [[]], [[0]]])
+}
+
+test "a threshold stands for each way to pick that many" {
+  agenda = parse("""
+    chapter a: 2 of b c d
+    chapter b: 2 of a c d
+    chapter c: 2 of a b d
+    chapter d: 2 of a b c
+    """)
+  expect agenda.trust == three_of_four()
+}
+
+test "there may be ten chapters, but not eleven" {
+  lines = List.filled_by(11, n => "chapter c{n}: c0")
+  expect parse(lines[..10].join("\n")).names.size == 10
+  expect complaint(lines.join("\n")) == "line 11: there can't be more than 10 chapters"
+}
+
+test "a mistake in the chapters is reported with its line" {
+  expect complaint("# Nothing\n") == "there are no chapters"
+  expect complaint("\nchapters a: a") == "line 2: expected 'chapter'"
+  expect complaint("chapter a: b") == "line 1: there's no chapter called b"
+  expect complaint("chapter a: a\nchapter a: a") == "line 2: there's already a chapter called a"
+  expect complaint("chapter a: a a") == "line 1: a is listed twice"
+  expect parse(each("chapter", "chapter a", "chapter : a")) fails :at_line(1, :no_colon)
+  expect parse(each("chapter a:", "chapter a: a |")) fails :at_line(1, :empty_slice)
+  expect parse("chapter a\u{1b}: a") fails :at_line(1, :unprintable)
+}
+
+test "a name can't be mistaken for other syntax" {
+  expect parse("chapter {each("2nd", "a b", "a:b", "a|b", "a@b")}: a") fails :at_line(
+    1,
+    :bad_name(_),
+  )
+}
+
+test "a threshold has to be one that can be met" {
+  alternative = each("0 of a", "2 of a", "1 a", "1", "1x of a", "99999999999999999999 of a")
+  expect parse("chapter a: {alternative}") fails :at_line(1, :bad_threshold)
+}
+
+const sample = "chapter a: b | 1 of a b\nchapter b: a\n"
+
+test "a damaged file is read or refused, with no panic" (position: u16, new_byte: u8?) {
+  var input = copy sample.bytes
+  index = Int(position) % input.size
+  if new_byte is some(byte) { input[index] = byte } else { input.truncate(index) }
+  expect not complaint(input.utf8_lossy()).is_empty()
+}
