@@ -96,6 +96,9 @@ pub fn Node.hear(edit self, message: Message) {
 
 // Accepts a proposal if the node has grounds to, and hasn't accepted one before.
 pub fn Node.try_accept(edit self) -> Acceptance? {
+  claim @stance().accepted == (result?.proposal else (old self).stance().accepted)
+  claim if result is some(made) { may_accept(old @view, @id, made.proposal, made.grounds) }
+
   if @stance().accepted is not none { return none }
   acceptance = try (@view.accept_by_quorum(@id) else @view.accept_by_blocking(@id))
   @view.stances[@id].accepted = acceptance.proposal

@@ -1,0 +1,153 @@
+// All the nodes that are voting on one question, and the messages between them.
+//
+// The methods are the steps that a run is made of, and the claims hold after any steps in any
+// order.
+// That covers every fault of the network: a message is lost if it's never delivered, and a node has
+// crashed if it's given no more steps.
+import ./council { Council }
+import ./group { Chapter, Group, max_chapters }
+import ./node {
+  Acceptance, Confirmation, Grounds, Message, Node, Proposal, Stance, grows_to, may_accept,
+}
+import ./trust { Trust, is_quorum }
+
+pub data Packet { to: Chapter, due: Int, message: Message }
+
+// A council of fewer than ten has spare nodes, which have no slices and so can't affect the rest.
+pub type Federation {
+  pub readonly council: Council,
+  pub readonly nodes: List<Node>,
+  pub readonly in_flight: List<Packet> = [],
+}
+  claim @nodes.size == max_chapters
+  claim every id: Chapter {
+    @nodes[id].id == id and @nodes[id].view.trust.slices[id] == @council.trust.slices[id]
+  }
+  // All that's been sent or heard about a chapter is true, though it may be out of date.
+  claim every packet in @in_flight {
+    is_true_of(@nodes[packet.message.from], packet.message.slices, packet.message.stance)
+  }
+  claim every id: Chapter {
+    every peer: Chapter {
+      is_true_of(@nodes[peer], @nodes[id].view.trust.slices[peer], @nodes[id].view.stances[peer])
+    }
+  }
+  // Nothing is accepted unless a whole quorum voted for it.
+  claim every id: Chapter {
+    if @nodes[id].stance().accepted is some(proposal) {
+      won_a_quorum(@council.trust, @nodes, proposal)
+    }
+  }
+
+spec fn is_true_of(node: Node, slices: [Group], stance: Stance) -> Bool {
+  (slices.is_empty() or slices == node.view.trust.slices[node.id])
+    and grows_to(stance, node.stance())
+}
+
+spec fn won_a_quorum(trust: Trust, nodes: [Node], proposal: Proposal) -> Bool {
+  any quorum: Group {
+    is_quorum(trust, quorum) and all_voted(nodes, quorum, proposal)
+  }
+}
+
+spec fn all_voted(nodes: [Node], group: Group, proposal: Proposal) -> Bool {
+  every member: Chapter {
+    if group.has(member) {
+      nodes.get(member) is some(node) and node.stance().vote == proposal
+    }
+  }
+}
+
+// Contradictory proposals are never both confirmed.
+pub proof fn confirmations_agree(federation: Federation, one: Chapter, other: Chapter) {
+  claim if federation.nodes[one].confirmation is some(first)
+      and federation.nodes[other].confirmation is some(second) {
+    first.proposal == second.proposal
+  }
+
+  // The two quorums share a chapter, and that chapter accepted only one proposal.
+  confirmations_are_backed(federation, one)
+  confirmations_are_backed(federation, other)
+}
+
+// The quorum behind a confirmation is a quorum by the council's own slices, and not just by what
+// the node has heard. It has that node in it, and each of its members has accepted the proposal.
+pub proof fn confirmations_are_backed(federation: Federation, id: Chapter) {
+  claim if federation.nodes[id].confirmation is some(held) {
+    is_quorum(federation.council.trust, held.quorum)
+      and held.quorum.has(id)
+      and every member: Chapter {
+        if held.quorum.has(member) { federation.nodes[member].stance().accepted == held.proposal }
+      }
+  }
+}
+
+pub fn Federation.new(council: Council) -> Federation {
+  claim result.council == council
+
+  Federation {
+    council,
+    nodes: List.filled_by(max_chapters, id => Node(id, council.trust.slices[id])),
+  }
+}
+
+pub fn Federation.vote(edit self, id: Chapter, proposal: Proposal) { @nodes[id].vote(proposal) }
+
+pub fn Federation.try_accept(edit self, id: Chapter) -> Acceptance? {
+  spec before = self
+  acceptance = @nodes[id].try_accept()
+  if acceptance is some(made) {
+    proof grounds_go_back_to_a_quorum(before, id, made.proposal, made.grounds)
+  }
+
+  proof votes_still_stand(@council.trust, before.nodes, @nodes)
+  acceptance
+}
+
+pub fn Federation.try_confirm(edit self, id: Chapter) -> Confirmation? { @nodes[id].try_confirm() }
+
+pub fn Federation.send(edit self, from: Chapter, to: Chapter, due: Int) {
+  @in_flight.push(Packet { to, due, message: @nodes[from].message() })
+}
+
+// Takes a packet out of the network and hands it to its node.
+pub fn Federation.deliver(edit self, at: Size) {
+  require at < @in_flight.size
+
+  packet = @in_flight.remove(at)
+  @nodes[packet.to].hear(packet.message)
+}
+
+pub fn Federation.drop(edit self, at: Size) {
+  require at < @in_flight.size
+
+  _ = @in_flight.remove(at)
+}
+
+// Either a member of the group had already accepted the proposal, which a quorum must then have
+// voted for, or else the group is such a quorum itself.
+proof fn grounds_go_back_to_a_quorum(
+  federation: Federation,
+  id: Chapter,
+  proposal: Proposal,
+  grounds: Grounds,
+) {
+  require may_accept(federation.nodes[id].view, id, proposal, grounds)
+  claim won_a_quorum(federation.council.trust, federation.nodes, proposal)
+
+  if every peer: Chapter { federation.nodes[peer].stance().accepted != proposal } {
+    prove every peer: Chapter { federation.nodes[id].view.stances[peer].accepted != proposal }
+    if grounds is :quorum(group) {
+      prove is_quorum(federation.council.trust, group)
+      prove all_voted(federation.nodes, group, proposal)
+    }
+  }
+}
+
+proof fn votes_still_stand(trust: Trust, earlier: [Node], later: [Node]) {
+  require earlier.size == max_chapters and later.size == max_chapters
+  require every id: Chapter { grows_to(earlier[id].stance(), later[id].stance()) }
+  claim every proposal: Proposal {
+    if won_a_quorum(trust, earlier, proposal) { won_a_quorum(trust, later, proposal) }
+  }
+}
