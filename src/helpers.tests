@@ -1,5 +1,6 @@
 // Builds trust setups for the tests.
 import ./group { Chapter, Group }
+import ./model
 import ./trust { Trust }
 
 // Takes each chapter's slices, as lists of peers.
@@ -20,4 +21,9 @@ pub fn three_of_four() -> Trust {
     [[0, 1], [0, 3], [1, 3]],
     [[0, 1], [0, 2], [1, 2]],
   ])
+}
+
+// Turns the model's slices into the program's.
+pub fn trust_from_model(slices: model.Slices) -> Trust {
+  trust_of(slices.map(own => own.map(peers => peers.map(peer => Chapter(peer)))))
 }

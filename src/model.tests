@@ -1,0 +1,39 @@
+// A plain model of federated voting, with no network, for the tests to compare with. It works on
+// lists of numbers and calls none of the program's code.
+import random
+
+// Each chapter's slices, as lists of peers.
+pub type Slices = List<List<List<Int>>>
+
+pub fn random_slices(edit rng: random.Rng) -> Slices {
+  count = rng.between(1, 10)
+  density = 0.15 + 0.6 * rng.float()
+  var chapters = Slices()
+  for _ in 0..count {
+    var slices = List<List<Int>>()
+    for _ in 0..rng.between(1, 4) {
+      var peers = List<Int>()
+      for peer in 0..count {
+        if rng.chance(density) { peers.push(peer) }
+      }
+
+      slices.push(peers)
+    }
+
+    chapters.push(slices)
+  }
+
+  chapters
+}
+
+pub fn everyone(slices: Slices) -> List<Int> { List.filled_by(slices.size, id => id) }
+
+// Drops the members that have no slice among the rest, until all that are left have one.
+pub fn largest_quorum(slices: Slices, candidates: [Int]) -> List<Int> {
+  kept = candidates.filter(id => slices[id].any(peers => peers.all(peer => candidates.has(peer))))
+  if kept.size == candidates.size { kept } else { largest_quorum(slices, kept) }
+}
+
+pub fn is_quorum(slices: Slices, members: [Int]) -> Bool {
+  not members.is_empty() and largest_quorum(slices, members) == members
+}
