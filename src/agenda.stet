@@ -1,11 +1,15 @@
 // Reads the council's file. README.md describes the format.
 import ./group { Chapter, Group, all_groups, max_chapters }
+import ./node { Votes }
 import ./trust { Trust }
 
 pub data Agenda {
   names: List<Text>,  // Each chapter's name, in the file's order.
   trust: Trust,
+  questions: Map<Text, Question> = Map(),  // By title, in the file's order.
 }
+
+pub data Question { proposals: List<Text> = [], votes: Votes = [none; max_chapters] }
 
 pub type Error = no_chapters | at_line(Int, Problem)
 
@@ -20,6 +24,11 @@ pub type Problem =
   | listed_twice(Text)
   | empty_slice
   | bad_threshold
+  | no_title
+  | repeated_question
+  | no_question
+  | repeated_proposal(Text)
+  | second_vote(Text)
 
 pub fn Error.message(self) -> Text {
   match self {
@@ -31,7 +40,7 @@ pub fn Error.message(self) -> Text {
 fn Problem.message(self) -> Text {
   match self {
     :unprintable => "there's a character that can't be printed"
-    :unknown_keyword => "expected 'chapter'"
+    :unknown_keyword => "expected 'chapter', 'question' or 'proposal'"
     :no_colon => "expected a name, a colon and then chapters"
     :bad_name(name) => "'{name}' isn't one word with no digit at its start and no | or @"
     :too_many_chapters => "there can't be more than {max_chapters} chapters"
@@ -40,6 +49,11 @@ fn Problem.message(self) -> Text {
     :listed_twice(name) => "{name} is listed twice"
     :empty_slice => "a slice is empty; a chapter that needs nobody else lists itself"
     :bad_threshold => "expected 'N of' and then at least N chapters, where N is 1 or more"
+    :no_title => "the question has no title"
+    :repeated_question => "there's already a question with this title"
+    :no_question => "a proposal has to come after its question"
+    :repeated_proposal(name) => "{name} is already proposed for this question"
+    :second_vote(name) => "{name} has already voted on this question"
   }
 }
 
@@ -54,6 +68,8 @@ pub fn parse(text: Str) -> Agenda fails Error {
   for_each_entry(text, (keyword, rest) => {
     match keyword {
       "chapter" => agenda.add_slices(rest)
+      "question" => agenda.add_question(rest)
+      "proposal" => agenda.add_proposal(rest)
       else => fail Problem.unknown_keyword
     }
   })
@@ -115,6 +131,28 @@ fn Agenda.read_alternative(self, words: [Str]) -> List<Group> {
   if words.get(1) != "of" or not (1 <= needed <= words.size - 2) { fail Problem.bad_threshold }
   pool = @read_group(words[2..])
   all_groups().filter(peers => pool.includes(peers) and peers.members().size == needed)
+}
+
+fn Agenda.add_question(edit self, title: Str) {
+  if title.is_empty() { fail Problem.no_title }
+
+  // Asking twice would be a way to have both of two contradictory answers confirmed.
+  if @questions.has(title) { fail Problem.repeated_question }
+  @questions[title] = Question {}
+}
+
+fn Agenda.add_proposal(edit self, entry: Str) {
+  (name, listed) = cut_label(entry)
+  voters = @read_group(listed.words().list())
+  if @questions.is_empty() { fail Problem.no_question }
+  edit question = @questions.value_at(@questions.size - 1)
+  if question.proposals.has(name) { fail Problem.repeated_proposal(name) }
+  for voter in voters.members() {
+    if question.votes[voter] is not none { fail Problem.second_vote(@names[voter]) }
+    question.votes[voter] = question.proposals.size
+  }
+
+  question.proposals.push(name)
 }
 
 fn Agenda.read_group(self, names: [Str]) -> Group {

@@ -30,7 +30,7 @@ test "there may be ten chapters, but not eleven" {
 
 test "a mistake in the chapters is reported with its line" {
   expect complaint("# Nothing\n") == "there are no chapters"
-  expect complaint("\nchapters a: a") == "line 2: expected 'chapter'"
+  expect complaint("\nchapters a: a") == "line 2: expected 'chapter', 'question' or 'proposal'"
   expect complaint("chapter a: b") == "line 1: there's no chapter called b"
   expect complaint("chapter a: a\nchapter a: a") == "line 2: there's already a chapter called a"
   expect complaint("chapter a: a a") == "line 1: a is listed twice"
@@ -51,7 +51,26 @@ test "a threshold has to be one that can be met" {
   expect parse("chapter a: {alternative}") fails :at_line(1, :bad_threshold)
 }
 
-const sample = "chapter a: b | 1 of a b\nchapter b: a\n"
+const sample = "chapter a: b | 1 of a b\nchapter b: a\nquestion Q\nproposal x=y: a\n"
+
+test "a proposal belongs to the question above it, and may have colons or no voters" {
+  agenda = parse(sample + "proposal z:\nquestion Which: left?\nproposal colour:left=#fff: b a")
+  expect agenda.questions.keys() == ["Q", "Which: left?"]
+  expect agenda.questions["Q"].proposals == ["x=y", "z"]
+  expect agenda.questions["Q"].votes[..3] == [0, none, none]
+  expect agenda.questions["Which: left?"].proposals == ["colour:left=#fff"]
+  expect agenda.questions["Which: left?"].votes[..3] == [0, 0, none]
+}
+
+test "a mistake in the questions is reported with its line" {
+  expect complaint(sample + "proposal z: b a") == "line 5: a has already voted on this question"
+  expect complaint(sample + "proposal x=y: b")
+    == "line 5: x=y is already proposed for this question"
+  expect parse(sample + "proposal z: c") fails :at_line(5, :unknown_chapter("c"))
+  expect parse(sample + "question Q") fails :at_line(5, :repeated_question)
+  expect parse(sample + "question ") fails :at_line(5, :no_title)
+  expect parse("chapter a: a\nproposal x: a") fails :at_line(2, :no_question)
+}
 
 test "a damaged file is read or refused, with no panic" (position: u16, new_byte: u8?) {
   var input = copy sample.bytes

@@ -6,6 +6,9 @@ import ./trust { Trust, intersect, is_quorum }
 // A proposal's position under its question. Any two different ones contradict each other.
 pub type Proposal = Size
 
+// Each chapter's vote, if it casts one.
+pub type Votes = [Proposal?; max_chapters]
+
 // Where a chapter stands. Each part is set at most once.
 pub data Stance { vote: Proposal? = none, accepted: Proposal? = none }
 

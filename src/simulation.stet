@@ -3,8 +3,8 @@
 import random
 import ./council { Council }
 import ./federation { Federation }
-import ./group { Chapter, Group, group_where, max_chapters }
-import ./node { Acceptance, Confirmation, Proposal }
+import ./group { Chapter, Group, group_where }
+import ./node { Acceptance, Confirmation, Proposal, Votes }
 
 const max_delay = 5        // A message takes from one tick to this many.
 const resend_interval = 5  // A node repeats itself this often, since it can't tell what was lost.
@@ -13,9 +13,6 @@ const resend_interval = 5  // A node repeats itself this often, since it can't t
 pub type Loss = Int where 0 <= it <= 99, "has to be from 0 to 99"
 
 pub data Faults { loss: Loss = 0 }
-
-// Each chapter's vote, if it casts one.
-pub type Votes = [Proposal?; max_chapters]
 
 pub data Event { tick: Int, chapter: Chapter, action: Action }
 pub type Action = voted(Proposal) | accepted(Acceptance) | confirmed(Confirmation)

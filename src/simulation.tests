@@ -1,3 +1,4 @@
+import ./group { max_chapters }
 import ./helpers { three_of_four, trust_from_model }
 import ./model
 
