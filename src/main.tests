@@ -38,3 +38,52 @@ test "a missing file is reported" with scenarios {
       == CommandResult { exit_code: 2, stderr: "ratify: \"x\": no such file or folder\n" }
   })
 }
+
+// There's one smallest quorum for each chapter here, so the rows don't depend on the seed.
+const trio = """
+  chapter a: b
+  chapter b: a
+  chapter c: a
+  question Paths
+  proposal x: c
+  proposal y: a b
+  question Tracks
+  proposal x: a
+  proposal y: b
+  """
+
+test "each question's confirmations, quorums and stuck votes are printed" with scenarios {
+  stdout = """
+    Trust is sound: 3 chapters, and no two quorums are disjoint.
+
+    Question: Paths
+      Chapter  Vote  Result
+      a        y     confirmed y by quorum \{a, b}
+      b        y     confirmed y by quorum \{a, b}
+      c        x     confirmed y by quorum \{a, b, c}
+    3 of 3 confirmed y. Settled at tick 20, with 4 of 36 messages lost.
+
+    Question: Tracks
+      Chapter  Vote  Result
+      a        x     stuck
+      b        y     stuck
+      c        -     stuck
+    Nothing was confirmed. Settled at tick 7, with 2 of 12 messages lost.
+
+    """
+  expect ratify(trio) == CommandResult { stdout }
+}
+
+test "rejected trust holds no vote" with scenarios {
+  outcome = ratify("chapter a: a\nchapter b: b\nquestion Q\nproposal x: a\nproposal y: b")
+  expect outcome.exit_code == 1 and not outcome.stdout.contains("Question")
+}
+
+test "the seed and the loss reach the network" with scenarios {
+  expect ratify(trio, "--seed 2").stdout != ratify(trio).stdout
+  expect ratify(trio, "--loss 0").stdout.count("with 0 of") == 2
+  expect ratify(trio, "--loss 100") == CommandResult {
+    exit_code: 2,
+    stderr: "ratify: --loss: has to be from 0 to 99 (see --help)\n",
+  }
+}

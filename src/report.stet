@@ -1,7 +1,9 @@
 // Puts results into words.
-import ./agenda { Agenda }
+import unicode
+import ./agenda { Agenda, Question }
 import ./council { Split }
-import ./group { Group }
+import ./group { Chapter, Group }
+import ./simulation { Run }
 
 pub fn rejection(agenda: Agenda, split: Split) -> Text {
   """
@@ -15,6 +17,36 @@ pub fn rejection(agenda: Agenda, split: Split) -> Text {
 pub fn approval(agenda: Agenda) -> Text {
   "Trust is sound: {agenda.names.size.with_noun("chapter", "chapters")}, and no two quorums are disjoint.\n"
 }
+
+pub fn results(agenda: Agenda, title: Str, question: Question, run: Run) -> Text {
+  var rows: List<List<Text>> = [["Chapter", "Vote", "Result"]]
+  for id, name in agenda.names {
+    vote = run.federation.nodes[id].stance().vote.map(proposal => question.proposals[proposal])
+    rows.push([name, vote else "-", result_at(agenda, question, run, id)])
+  }
+
+  """
+
+    Question: {title}
+    {indented(unicode.format_table(rows, []))}
+    {summary(agenda, question, run)} Settled at tick {run.tick}, with {run.lost} of {run.sent} messages lost.
+
+    """
+}
+
+fn result_at(agenda: Agenda, question: Question, run: Run, id: Chapter) -> Text {
+  held = run.federation.nodes[id].confirmation else return "stuck"
+  "confirmed {question.proposals[held.proposal]} by quorum {braced(agenda, held.quorum)}"
+}
+
+fn summary(agenda: Agenda, question: Question, run: Run) -> Text {
+  // These are all of one proposal, by federation.confirmations_agree.
+  confirmations = run.federation.nodes.filter_map(node => node.confirmation)
+  first = confirmations.first() else return "Nothing was confirmed."
+  "{confirmations.size} of {agenda.names.size} confirmed {question.proposals[first.proposal]}."
+}
+
+fn indented(text: Str) -> Text { text.lines().map(line => "  {line}").join("\n") }
 
 fn braced(agenda: Agenda, group: Group) -> Text { "\{{listed(agenda, group)}}" }
 
