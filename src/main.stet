@@ -5,17 +5,21 @@ import random
 import system
 import ./agenda { Agenda }
 import ./council { Council }
+import ./group { max_chapters }
 import ./report
-import ./simulation { Faults, Loss }
+import ./simulation { CrashTicks, Faults, Loss }
 
 // Checks a council's trust, and simulates its federated vote on each question.
 data Options {
   file: cli.File,
-  seed: Int = 1,    // choose which messages are lost or late
-  loss: Loss = 20,  // lose this share of the messages
+  seed: Int = 1,        // choose which messages are lost or late
+  loss: Loss = 20,      // lose this share of the messages
+  crashes: List<Text>,  // stop a chapter for good at a tick, as in alps@5
 }
 
-Options is cli.Cli { file as "FILE", loss as "--loss PERCENT" }
+Options is cli.Cli {
+  file as "FILE", loss as "--loss PERCENT", crashes as "--crash CHAPTER@TICK"
+}
 
 const exit_rejected: u8 = 1
 const exit_bad_input: u8 = 2
@@ -25,20 +29,43 @@ fn main() -> u8 {
   options = cli.read<Options>("ratify") catch e { return cli.report(e) }
   text = io.read_text(options.file.path()) catch e { return complain(exit_bad_input, "{e}") }
   business = agenda.parse(text) catch e { return complain(exit_bad_input, e.message()) }
-  run(business, options) catch e { complain(exit_output_lost, "the output is incomplete: {e}") }
+  crash_ticks = read_crashes(business, options.crashes) catch e {
+    return complain(exit_bad_input, "--crash: {e.message}")
+  }
+
+  faults = Faults { loss: options.loss, crash_ticks }
+  run(business, faults, options.seed) catch e {
+    complain(exit_output_lost, "the output is incomplete: {e}")
+  }
 }
 
-fn run(business: Agenda, options: Options) -> u8 fails io.Error {
+type BadCrash { message: Text }
+
+fn read_crashes(business: Agenda, crashes: [Text]) -> CrashTicks fails BadCrash {
+  var ticks: CrashTicks = [none; max_chapters]
+  for crash in crashes {
+    (name, digits) = crash.cut('@')
+    tick = digits?.parse_digits(10)
+      else fail BadCrash { message: "expected CHAPTER@TICK, as in alps@5" }
+    id = business.chapter_named(name)
+      else fail BadCrash { message: "there's no chapter called {name}" }
+    if ticks[id] is not none { fail BadCrash { message: "{name} can only crash once" } }
+    ticks[id] = tick
+  }
+
+  ticks
+}
+
+fn run(business: Agenda, faults: Faults, seed: Int) -> u8 fails io.Error {
   council = Council(business.trust) catch split {
     io.with_stdout(print => print(report.rejection(business, split)))
     return exit_rejected
   }
 
-  faults = Faults { loss: options.loss }
   io.with_stdout(print => {
     print(report.approval(business))
     for index, (title, question) in business.questions.into_list() {
-      finished = simulation.run(council, question.votes, faults, random.stream(options.seed, index))
+      finished = simulation.run(council, question.votes, faults, random.stream(seed, index))
       print(report.results(business, title, question, finished))
     }
   })

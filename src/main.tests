@@ -87,3 +87,26 @@ test "the seed and the loss reach the network" with scenarios {
     stderr: "ratify: --loss: has to be from 0 to 99 (see --help)\n",
   }
 }
+
+test "a crash is shown, and a confirmation from before it still counts" with scenarios {
+  early = ratify(trio, "--crash c@0").stdout
+  expect early.contains("  c        -     crashed at tick 0\n2 of 3 confirmed y.")
+
+  late = ratify("chapter a: a\nchapter b: a\nquestion Q\nproposal x: a", "--crash a@1").stdout
+  expect late.contains("confirmed x by quorum \{a}, then crashed at tick 1\n")
+}
+
+test "a crash that's due after the vote has settled changes nothing" with scenarios {
+  expect ratify(trio, "--crash a@9223372036854775807") == ratify(trio)
+}
+
+test "a bad crash is reported" with scenarios {
+  (options, message) = each(
+    ("--crash a", "expected CHAPTER@TICK, as in alps@5"),
+    ("--crash a@-1", "expected CHAPTER@TICK, as in alps@5"),
+    ("--crash z@1", "there's no chapter called z"),
+    ("--crash a@1 --crash a@2", "a can only crash once"),
+  )
+  expect ratify(trio, options)
+    == CommandResult { exit_code: 2, stderr: "ratify: --crash: {message}\n" }
+}

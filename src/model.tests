@@ -37,3 +37,20 @@ pub fn largest_quorum(slices: Slices, candidates: [Int]) -> List<Int> {
 pub fn is_quorum(slices: Slices, members: [Int]) -> Bool {
   not members.is_empty() and largest_quorum(slices, members) == members
 }
+
+// Who confirms the proposal, if those in `running` hear all that each other says, and the rest
+// never speak.
+pub fn confirmers(slices: Slices, running: [Int], voters: [Int]) -> List<Int> {
+  var accepted = List<Int>()
+  loop {
+    backed = largest_quorum(slices, running.filter(id => voters.has(id) or accepted.has(id)))
+    next = running.filter(id => {
+      accepted.has(id)
+        or backed.has(id)
+        or slices[id].all(peers => peers.any(peer => accepted.has(peer)))
+    })
+
+    if next == accepted { return largest_quorum(slices, accepted) }
+    accepted = next
+  }
+}

@@ -3,6 +3,7 @@ import unicode
 import ./agenda { Agenda, Question }
 import ./council { Split }
 import ./group { Chapter, Group }
+import ./node { Confirmation }
 import ./simulation { Run }
 
 pub fn rejection(agenda: Agenda, split: Split) -> Text {
@@ -35,7 +36,15 @@ pub fn results(agenda: Agenda, title: Str, question: Question, run: Run) -> Text
 }
 
 fn result_at(agenda: Agenda, question: Question, run: Run, id: Chapter) -> Text {
-  held = run.federation.nodes[id].confirmation else return "stuck"
+  match (run.federation.nodes[id].confirmation, run.crashed_at(id)) {
+    (some(held), none) => confirmed(agenda, question, held)
+    (some(held), some(tick)) => "{confirmed(agenda, question, held)}, then crashed at tick {tick}"
+    (none, some(tick)) => "crashed at tick {tick}"
+    (none, none) => "stuck"
+  }
+}
+
+fn confirmed(agenda: Agenda, question: Question, held: Confirmation) -> Text {
   "confirmed {question.proposals[held.proposal]} by quorum {braced(agenda, held.quorum)}"
 }
 

@@ -3,7 +3,7 @@
 import random
 import ./council { Council }
 import ./federation { Federation }
-import ./group { Chapter, Group, group_where }
+import ./group { Chapter, Group, group_where, max_chapters }
 import ./node { Acceptance, Confirmation, Proposal, Votes }
 
 const max_delay = 5        // A message takes from one tick to this many.
@@ -12,10 +12,13 @@ const resend_interval = 5  // A node repeats itself this often, since it can't t
 // The percentage of messages that are lost. At 100, a run would never end.
 pub type Loss = Int where 0 <= it <= 99, "has to be from 0 to 99"
 
-pub data Faults { loss: Loss = 0 }
+// When each chapter crashes, if it does. It does nothing in that tick or any later one.
+pub type CrashTicks = [Int?; max_chapters]
+
+pub data Faults { loss: Loss = 0, crash_ticks: CrashTicks = [none; max_chapters] }
 
 pub data Event { tick: Int, chapter: Chapter, action: Action }
-pub type Action = voted(Proposal) | accepted(Acceptance) | confirmed(Confirmation)
+pub type Action = voted(Proposal) | accepted(Acceptance) | confirmed(Confirmation) | crashed
 
 pub type Run {
   pub readonly federation: Federation,
@@ -40,15 +43,29 @@ pub fn run(council: Council, votes: Votes, faults: Faults, rng: random.Rng) -> R
     rng,
   }
 
+  state.crash_due()
   state.cast(votes)
   state.take_turns(running)
   while not state.is_settled() {
     state.tick += 1
+    state.crash_due()
     recipients = state.deliver_due()
     state.take_turns(recipients)
   }
 
   state
+}
+
+// Returns none for a chapter that's still running, even if it was to crash after the run settled.
+pub fn Run.crashed_at(self, id: Chapter) -> Int? {
+  if @running.has(id) { none } else { @faults.crash_ticks[id] }
+}
+
+fn Run.crash_due(edit self) {
+  for id in @running.members().filter(id => @faults.crash_ticks[id] == @tick) {
+    @running = group_where(other => other != id and @running.has(other))
+    @record(id, :crashed)
+  }
 }
 
 fn Run.cast(edit self, votes: Votes) {
@@ -63,8 +80,13 @@ fn Run.cast(edit self, votes: Votes) {
 fn Run.deliver_due(edit self) -> Group {
   var recipients = Group {}
   while @federation.in_flight.find_where(packet => packet.due <= @tick) is some(at) {
-    recipients = recipients.plus(@federation.in_flight[at].to)
-    @federation.deliver(at)
+    to = @federation.in_flight[at].to
+    if @running.has(to) {
+      recipients = recipients.plus(to)
+      @federation.deliver(at)
+    } else {
+      @federation.drop(at)
+    }
   }
 
   recipients
@@ -102,6 +124,8 @@ fn Run.is_settled(self) -> Bool {
   nodes = @federation.nodes
   running = @running.members()
   running.all(id => running.all(peer => nodes[id].view.stances[peer] == nodes[peer].stance()))
+    // A crashed node's last words may still tip a vote.
+    and @federation.in_flight.all(packet => @running.has(packet.message.from))
 }
 
 fn Run.record(edit self, chapter: Chapter, action: Action) {

@@ -1,5 +1,5 @@
 import ./group { max_chapters }
-import ./helpers { three_of_four, trust_from_model }
+import ./helpers { three_of_four, trust_from_model, trust_of }
 import ./model
 
 const proposal_count = 3
@@ -30,6 +30,16 @@ fn Run.confirmers(self, proposal: Int) -> List<Int> {
   @federation.nodes
     .filter(node => node.confirmation?.proposal == proposal)
     .map(node => Int(node.id))
+}
+
+// About a quarter of the chapters crash, each at a tick from 0 to `latest`.
+fn random_crashes(edit rng: random.Rng, latest: Int) -> CrashTicks {
+  var ticks: CrashTicks = [none; max_chapters]
+  for edit tick in ticks {
+    if rng.chance(0.25) { tick = rng.between(0, latest) }
+  }
+
+  ticks
 }
 
 fn unanimous() -> Votes { [0; max_chapters] }
@@ -65,4 +75,56 @@ test "a seed repeats its run, and another seed gives another" {
   runs =
     [1, 1, 2].map(seed => run(council, unanimous(), Faults { loss: 50 }, random.new(seed)).events)
   expect runs[0] == runs[1] and runs[0] != runs[2]
+}
+
+test "if chapters are down from the start, the rest confirm as the model says" (
+  seed: Int,
+  loss: Loss,
+) {
+  var rng = random.new(seed)
+  ballot = random_ballot(edit rng)
+  crash_ticks = random_crashes(edit rng, 0)
+  finished = run(ballot.council, ballot.votes, Faults { loss, crash_ticks }, rng)
+  running = model.everyone(ballot.slices).filter(id => crash_ticks[id] is none)
+  for proposal in 0..proposal_count {
+    expect finished.confirmers(proposal)
+      == model.confirmers(ballot.slices, running, ballot.voters(proposal))
+  }
+}
+
+// Delivers all that's in flight, has the running nodes tell each other everything, and returns true
+// if any of them then gets further.
+fn Run.could_go_further(self) -> Bool {
+  var federation = copy @federation
+  running = @running.members()
+  for from in running {
+    for to in running { federation.send(from, to, 0) }
+  }
+
+  while not federation.in_flight.is_empty() { federation.deliver(0) }
+  running.any(id => federation.try_accept(id) is not none or federation.try_confirm(id) is not none)
+}
+
+test "crashes midway leave one result, and no message that could help" (seed: Int, loss: Loss) {
+  var rng = random.new(seed)
+  ballot = random_ballot(edit rng)
+  crash_ticks = random_crashes(edit rng, 15)
+  finished = run(ballot.council, ballot.votes, Faults { loss, crash_ticks }, rng)
+  expect [0, 1, 2].count(proposal => not finished.confirmers(proposal).is_empty()) <= 1
+  expect not finished.could_go_further()
+  for event in finished.events {
+    crash_tick = crash_ticks[event.chapter] else continue
+    expect if event.action is :crashed { event.tick == crash_tick } else { event.tick < crash_tick }
+  }
+}
+
+test "a vote that was sent just before a crash still counts" {
+  // Chapter 0 needs 1, which crashes with its vote still on the way.
+  council = Council(trust_of([[[1]], [[0]]]))
+  var faults = Faults {}
+  faults.crash_ticks[1] = 1
+  finished = run(council, unanimous(), faults, random.new(each(0..10)))
+  expect finished.federation.nodes[0].stance().accepted == 0
+  expect finished.federation.nodes[1].stance().accepted is none
+  expect finished.confirmers(0) == []
 }
