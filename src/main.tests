@@ -65,9 +65,9 @@ test "each question's confirmations, quorums and stuck votes are printed" with s
 
     Question: Tracks
       Chapter  Vote  Result
-      a        x     stuck
-      b        y     stuck
-      c        -     stuck
+      a        x     stuck: no quorum voted the same way
+      b        y     stuck: no quorum voted the same way
+      c        -     stuck: no quorum voted the same way
     Nothing was confirmed. Settled at tick 7, with 2 of 12 messages lost.
 
     """
@@ -109,4 +109,29 @@ test "a bad crash is reported" with scenarios {
   )
   expect ratify(trio, options)
     == CommandResult { exit_code: 2, stderr: "ratify: --crash: {message}\n" }
+}
+
+test "a chapter whose quorums have all crashed is stuck, even if it has accepted" with scenarios {
+  stdout = ratify(trio, "--crash b@1 --loss 0").stdout
+  expect stdout.contains(
+    "a        y     accepted y, then stuck: each of its quorums has a crashed chapter\n"
+  )
+  expect stdout.contains("a        x     stuck: each of its quorums has a crashed chapter\n")
+}
+
+test "a crashed peer can keep an outvoted chapter from coming round" with scenarios {
+  // For b to give up its vote, both a and c would have to accept.
+  council = """
+    chapter a: a
+    chapter b: a | c
+    chapter c: a
+    chapter d: b
+    question Q
+    proposal x: a c
+    proposal y: b
+    """
+  expect ratify(council).stdout.contains("4 of 4 confirmed x.")
+  stdout = ratify(council, "--crash c@0").stdout
+  expect stdout.contains("b        y     stuck: crashes keep \{b} from accepting\n")
+  expect stdout.contains("d        -     stuck: crashes keep \{b, d} from accepting\n")
 }

@@ -5,6 +5,7 @@ import ./council { Split }
 import ./group { Chapter, Group }
 import ./node { Confirmation }
 import ./simulation { Run }
+import ./stuck
 
 pub fn rejection(agenda: Agenda, split: Split) -> Text {
   """
@@ -40,8 +41,19 @@ fn result_at(agenda: Agenda, question: Question, run: Run, id: Chapter) -> Text 
     (some(held), none) => confirmed(agenda, question, held)
     (some(held), some(tick)) => "{confirmed(agenda, question, held)}, then crashed at tick {tick}"
     (none, some(tick)) => "crashed at tick {tick}"
-    (none, none) => "stuck"
+    (none, none) => stuck_at(agenda, question, run, id)
   }
+}
+
+fn stuck_at(agenda: Agenda, question: Question, run: Run, id: Chapter) -> Text {
+  why = match stuck.reason(run.federation, run.running, id) {
+    :no_running_quorum => "each of its quorums has a crashed chapter"
+    :no_quorum_agrees => "no quorum voted the same way"
+    :waiting(holdouts) => "crashes keep {braced(agenda, holdouts)} from accepting"
+  }
+
+  proposal = run.federation.nodes[id].stance().accepted else return "stuck: {why}"
+  "accepted {question.proposals[proposal]}, then stuck: {why}"
 }
 
 fn confirmed(agenda: Agenda, question: Question, held: Confirmation) -> Text {

@@ -1,6 +1,7 @@
 import ./group { max_chapters }
 import ./helpers { three_of_four, trust_from_model, trust_of }
 import ./model
+import ./stuck
 
 const proposal_count = 3
 
@@ -127,4 +128,31 @@ test "a vote that was sent just before a crash still counts" {
   expect finished.federation.nodes[0].stance().accepted == 0
   expect finished.federation.nodes[1].stance().accepted is none
   expect finished.confirmers(0) == []
+}
+
+test "the reason that's given for a stuck chapter is true" (seed: Int, loss: Loss) {
+  var rng = random.new(seed)
+  ballot = random_ballot(edit rng)
+  crash_ticks = random_crashes(edit rng, 6)
+  finished = run(ballot.council, ballot.votes, Faults { loss, crash_ticks }, rng)
+  running = model.everyone(ballot.slices).filter(id => finished.crashed_at(id) is none)
+  has_winner = [0, 1, 2].any(proposal => {
+    cast = ballot.voters(proposal).filter(id => crash_ticks[id] != 0)
+    not model.largest_quorum(ballot.slices, cast).is_empty()
+  })
+
+  nodes = finished.federation.nodes
+  for id in running.filter(id => nodes[id].confirmation is none) {
+    has_quorum = model.largest_quorum(ballot.slices, running).has(id)
+    match stuck.reason(finished.federation, finished.running, id) {
+      :no_running_quorum => expect not has_quorum
+      :no_quorum_agrees => expect has_quorum and not has_winner
+      :waiting(holdouts) => {
+        expect has_quorum and has_winner and running.size < ballot.slices.size
+        expect not holdouts.is_empty()
+        expect holdouts.members()
+          .all(peer => running.has(peer) and nodes[peer].stance().accepted is none)
+      }
+    }
+  }
 }
