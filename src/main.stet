@@ -15,6 +15,7 @@ data Options {
   seed: Int = 1,        // choose which messages are lost or late
   loss: Loss = 20,      // lose this share of the messages
   crashes: List<Text>,  // stop a chapter for good at a tick, as in alps@5
+  trace: Bool,          // also list what each chapter did, tick by tick
 }
 
 Options is cli.Cli {
@@ -34,7 +35,7 @@ fn main() -> u8 {
   }
 
   faults = Faults { loss: options.loss, crash_ticks }
-  run(business, faults, options.seed) catch e {
+  run(business, faults, options) catch e {
     complain(exit_output_lost, "the output is incomplete: {e}")
   }
 }
@@ -56,7 +57,7 @@ fn read_crashes(business: Agenda, crashes: [Text]) -> CrashTicks fails BadCrash 
   ticks
 }
 
-fn run(business: Agenda, faults: Faults, seed: Int) -> u8 fails io.Error {
+fn run(business: Agenda, faults: Faults, options: Options) -> u8 fails io.Error {
   council = Council(business.trust) catch split {
     io.with_stdout(print => print(report.rejection(business, split)))
     return exit_rejected
@@ -65,8 +66,9 @@ fn run(business: Agenda, faults: Faults, seed: Int) -> u8 fails io.Error {
   io.with_stdout(print => {
     print(report.approval(business))
     for index, (title, question) in business.questions.into_list() {
-      finished = simulation.run(council, question.votes, faults, random.stream(seed, index))
+      finished = simulation.run(council, question.votes, faults, random.stream(options.seed, index))
       print(report.results(business, title, question, finished))
+      if options.trace { print(report.timeline(business, question, finished)) }
     }
   })
 

@@ -135,3 +135,21 @@ test "a crashed peer can keep an outvoted chapter from coming round" with scenar
   expect stdout.contains("b        y     stuck: crashes keep \{b} from accepting\n")
   expect stdout.contains("d        -     stuck: crashes keep \{b, d} from accepting\n")
 }
+
+test "a trace shows each step, and the group behind it" with scenarios {
+  timeline = """
+      Tick  Chapter  Event
+         0  a        voted for y
+         0  b        voted for y
+         0  c        voted for x
+         1  a        accepted y by quorum \{a, b}
+         3  b        accepted y by quorum \{a, b}
+         4  a        confirmed y by quorum \{a, b}
+         4  c        accepted y by blocking set \{a, b}
+         4  c        confirmed y by quorum \{a, b, c}
+         6  b        confirmed y by quorum \{a, b}
+
+    """
+  expect ratify(trio, "--trace").stdout.contains(timeline)
+  expect ratify(trio, "--trace --crash b@1").stdout.contains("     1  b        crashed\n")
+}

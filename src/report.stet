@@ -4,7 +4,7 @@ import ./agenda { Agenda, Question }
 import ./council { Split }
 import ./group { Chapter, Group }
 import ./node { Confirmation }
-import ./simulation { Run }
+import ./simulation { Action, Run }
 import ./stuck
 
 pub fn rejection(agenda: Agenda, split: Split) -> Text {
@@ -34,6 +34,36 @@ pub fn results(agenda: Agenda, title: Str, question: Question, run: Run) -> Text
     {summary(agenda, question, run)} Settled at tick {run.tick}, with {run.lost} of {run.sent} messages lost.
 
     """
+}
+
+// Lists each vote, acceptance, confirmation and crash, in the order that they happened.
+pub fn timeline(agenda: Agenda, question: Question, run: Run) -> Text {
+  var rows: List<List<Text>> = [["Tick", "Chapter", "Event"]]
+  for event in run.events {
+    rows.push([
+      "{event.tick}",
+      agenda.names[event.chapter],
+      described(agenda, question, event.action),
+    ])
+  }
+
+  "\n{indented(unicode.format_table(rows, [:right]))}\n"
+}
+
+fn described(agenda: Agenda, question: Question, action: Action) -> Text {
+  match action {
+    :voted(proposal) => "voted for {question.proposals[proposal]}"
+    :accepted(made) => {
+      grounds = match made.grounds {
+        :quorum(group) => "by quorum {braced(agenda, group)}"
+        :blocking(group) => "by blocking set {braced(agenda, group)}"
+      }
+
+      "accepted {question.proposals[made.proposal]} {grounds}"
+    }
+    :confirmed(made) => confirmed(agenda, question, made)
+    :crashed => "crashed"
+  }
 }
 
 fn result_at(agenda: Agenda, question: Question, run: Run, id: Chapter) -> Text {
