@@ -38,6 +38,14 @@ pub type Federation {
       won_a_quorum(@council.trust, @nodes, proposal)
     }
   }
+  // The slices stay as they were, and no chapter takes anything back.
+  claim every method {
+    @council == old @council and every id: Chapter {
+      grows_to((old @nodes)[id].stance(), @nodes[id].stance())
+        and ((old @nodes)[id].confirmation is none
+          or @nodes[id].confirmation == (old @nodes)[id].confirmation)
+    }
+  }
 
 spec fn is_true_of(node: Node, slices: [Group], stance: Stance) -> Bool {
   (slices.is_empty() or slices == node.view.trust.slices[node.id])
@@ -94,6 +102,10 @@ pub fn Federation.new(council: Council) -> Federation {
 pub fn Federation.vote(edit self, id: Chapter, proposal: Proposal) { @nodes[id].vote(proposal) }
 
 pub fn Federation.try_accept(edit self, id: Chapter) -> Acceptance? {
+  claim if result is some(made) and made.grounds is :quorum(group) {
+    is_quorum(@council.trust, group)
+  }
+
   spec before = self
   acceptance = @nodes[id].try_accept()
   if acceptance is some(made) {
@@ -104,7 +116,13 @@ pub fn Federation.try_accept(edit self, id: Chapter) -> Acceptance? {
   acceptance
 }
 
-pub fn Federation.try_confirm(edit self, id: Chapter) -> Confirmation? { @nodes[id].try_confirm() }
+pub fn Federation.try_confirm(edit self, id: Chapter) -> Confirmation? {
+  claim if result is some(made) {
+    @nodes[id].confirmation == made and is_quorum(@council.trust, made.quorum)
+  }
+
+  @nodes[id].try_confirm()
+}
 
 pub fn Federation.send(edit self, from: Chapter, to: Chapter, due: Int) {
   @in_flight.push(Packet { to, due, message: @nodes[from].message() })

@@ -5,6 +5,7 @@ import ./council { Council }
 import ./federation { Federation }
 import ./group { Chapter, Group, group_where, max_chapters }
 import ./node { Acceptance, Confirmation, Proposal, Votes }
+import ./trust { Trust, is_quorum }
 
 const max_delay = 5        // A message takes from one tick to this many.
 const resend_interval = 5  // A node repeats itself this often, since it can't tell what was lost.
@@ -31,9 +32,22 @@ pub type Run {
   faults: Faults,
   rng: random.Rng,
 }
+  // Each quorum that an event names has a full slice for each of its members.
+  claim every event in @events { has_real_quorum(@federation.council.trust, event.action) }
+  claim every method { @federation.council == old @federation.council }
+
+spec fn has_real_quorum(trust: Trust, action: Action) -> Bool {
+  match action {
+    :accepted(made) => if made.grounds is :quorum(group) { is_quorum(trust, group) } else { true }
+    :confirmed(made) => is_quorum(trust, made.quorum)
+    :voted(_) | :crashed => true
+  }
+}
 
 // There's no deadline: a run goes on until no message could tell any node anything new.
 pub fn run(council: Council, votes: Votes, faults: Faults, rng: random.Rng) -> Run {
+  claim result.federation.council == council
+
   running = group_where(id => not council.trust.slices[id].is_empty())
   var state = Run {
     federation: Federation(council),
@@ -129,5 +143,7 @@ fn Run.is_settled(self) -> Bool {
 }
 
 fn Run.record(edit self, chapter: Chapter, action: Action) {
+  proved require has_real_quorum(@federation.council.trust, action)
+
   @events.push(Event { tick: @tick, chapter, action })
 }
