@@ -1,5 +1,6 @@
 // These tests run the real main on a simulated machine.
 import server/scenarios { CommandResult, run_command }
+import ./model
 
 // Runs the command on a file with this text.
 fn ratify(text: Str, options: Str = "") -> CommandResult {
@@ -152,4 +153,50 @@ test "a trace shows each step, and the group behind it" with scenarios {
     """
   expect ratify(trio, "--trace").stdout.contains(timeline)
   expect ratify(trio, "--trace --crash b@1").stdout.contains("     1  b        crashed\n")
+}
+
+fn random_file(slices: model.Slices, edit rng: random.Rng) -> Text {
+  var text = "", for_x = "", for_y = ""
+  for id, own in slices {
+    written = own.map(peers => if peers.is_empty() {
+      "c{id}"
+    } else {
+      peers.map(peer => "c{peer}").join(" ")
+    })
+
+    text.add("chapter c{id}: {written.join(" | ")}\n")
+    if rng.chance(0.8) { for_x.add(" c{id}") } else { for_y.add(" c{id}") }
+  }
+
+  "{text}question Q\nproposal x:{for_x}\nproposal y:{for_y}\n"
+}
+
+// Reads the group that comes after each `opening`, which ends with the group's brace.
+fn groups_after(output: Str, opening: Str) -> List<List<Int>> {
+  output.split_text(opening).list()[1..].map(rest => {
+    rest.cut('}').0.split_text(", ").map(name => name[1..].to_int() else panic("not a chapter"))
+  })
+}
+
+test "what's printed for a random council keeps the spec's rules" (seed: Int, loss: Loss)
+    with scenarios {
+  var rng = random.new(seed)
+  slices = model.random_slices(edit rng)
+  var options = "--trace --seed {seed} --loss {loss}"
+  for id in model.everyone(slices) {
+    if rng.chance(0.2) { options.add(" --crash c{id}@{rng.below(15)}") }
+  }
+
+  outcome = ratify(random_file(slices, edit rng), options)
+  if model.has_disjoint_quorums(slices) {
+    shown = groups_after(outcome.stdout, "\{")
+    expect outcome.exit_code == 1 and shown.size == 2
+    expect shown.all(members => model.is_quorum(slices, members))
+    expect not shown[0].any(id => shown[1].has(id))
+  } else {
+    expect outcome.exit_code == 0
+    expect groups_after(outcome.stdout, "quorum \{")
+      .all(members => model.is_quorum(slices, members))
+    expect not (outcome.stdout.contains("confirmed x") and outcome.stdout.contains("confirmed y"))
+  }
 }

@@ -38,6 +38,20 @@ pub fn is_quorum(slices: Slices, members: [Int]) -> Bool {
   not members.is_empty() and largest_quorum(slices, members) == members
 }
 
+// Tries each way to put the chapters in two rooms.
+pub fn has_disjoint_quorums(slices: Slices) -> Bool {
+  for rooms in 0..1 << slices.size {
+    has_quorum = [0, 1].all(room => {
+      not largest_quorum(slices, everyone(slices).filter(id => (rooms >> id) & 1 == room))
+        .is_empty()
+    })
+
+    if has_quorum { return true }
+  }
+
+  false
+}
+
 // Who confirms the proposal, if those in `running` hear all that each other says, and the rest
 // never speak.
 pub fn confirmers(slices: Slices, running: [Int], voters: [Int]) -> List<Int> {

@@ -32,3 +32,27 @@ expect_text err 'no such file or folder'
 
 expect_exit 0 "$PROGRAM" --help
 expect_text out usage
+
+# The largest council: ten chapters with 126 slices each, on the worst network. Any six are a quorum.
+all='a b c d e f g h i j'
+for chapter in $all; do
+  echo "chapter $chapter: 5 of $(echo "$all" | tr -d "$chapter")"
+done > largest
+for question in $(seq 50); do
+  printf 'question Won %s\nproposal x: e f g h i j\nproposal y: a b c d\n' "$question"
+  printf 'question Tied %s\nproposal x: a b c d e\nproposal y: f g h i j\n' "$question"
+done >> largest
+expect_exit 0 "$PROGRAM" largest --loss 99
+test "$(grep -c '^10 of 10 confirmed x' out)" = 50
+test "$(grep -c 'stuck: no quorum voted the same way' out)" = 500
+
+# A second run prints the same bytes.
+mv out first
+expect_exit 0 "$PROGRAM" largest --loss 99
+cmp first out
+
+# With four peers to a slice, two groups of five are disjoint quorums.
+sed 's/5 of/4 of/' largest > halves
+expect_exit 1 "$PROGRAM" halves
+expect_text out '{a, b, c, d, e}'
+expect_text out '{f, g, h, i, j}'
