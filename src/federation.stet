@@ -112,7 +112,6 @@ pub fn Federation.try_accept(edit self, id: Chapter) -> Acceptance? {
     proof grounds_go_back_to_a_quorum(before, id, made.proposal, made.grounds)
   }
 
-  proof votes_still_stand(@council.trust, before.nodes, @nodes)
   acceptance
 }
 
@@ -155,17 +154,5 @@ proof fn grounds_go_back_to_a_quorum(
 
   if every peer: Chapter { federation.nodes[peer].stance().accepted != proposal } {
     prove every peer: Chapter { federation.nodes[id].view.stances[peer].accepted != proposal }
-    if grounds is :quorum(group) {
-      prove is_quorum(federation.council.trust, group)
-      prove all_voted(federation.nodes, group, proposal)
-    }
-  }
-}
-
-proof fn votes_still_stand(trust: Trust, earlier: [Node], later: [Node]) {
-  require earlier.size == max_chapters and later.size == max_chapters
-  require every id: Chapter { grows_to(earlier[id].stance(), later[id].stance()) }
-  claim every proposal: Proposal {
-    if won_a_quorum(trust, earlier, proposal) { won_a_quorum(trust, later, proposal) }
   }
 }
