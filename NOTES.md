@@ -20,3 +20,18 @@
 6. A vote is only called stuck when no further message could help. If nobody crashes and a quorum
    votes for a proposal, every chapter confirms it.
 7. The same file, options and seed give the same output.
+
+## Other rules
+- Each question is a run of its own, from tick 0, with the same loss and crashes.
+- A crash that's due after a run has settled doesn't happen in that run.
+- Every node sends to every other when it votes or accepts, and again every 5 ticks. Peers learn its
+  slices from those messages.
+- The count of lost messages leaves out those that reached a crashed chapter.
+- A reported quorum has nobody to spare, and chapters may report different ones for one result.
+- A chapter's name is one word, with no digit at its start and no `:`, `|` or `@`. Names are compared
+  exactly as they're written.
+- A chapter that needs nobody else lists itself as a slice. An empty slice is a mistake.
+- A chapter may abstain, and a proposal may have no voters. Voting twice on a question is a mistake,
+  and so is repeating a question's title.
+- A file with no questions just has its trust checked.
+- A rejection is printed on standard output, as other results are.

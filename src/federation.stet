@@ -1,8 +1,7 @@
 // All the nodes that are voting on one question, and the messages between them.
 //
 // The methods are the steps that a run is made of, and the claims hold after any steps in any
-// order.
-// That covers every fault of the network: a message is lost if it's never delivered, and a node has
+// order. That covers the faults too: a message is lost if it's never delivered, and a node has
 // crashed if it's given no more steps.
 import ./council { Council }
 import ./group { Chapter, Group, max_chapters }
