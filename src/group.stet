@@ -24,10 +24,18 @@ pub inline fn group_where(is_member: fn(Chapter) -> Bool) -> Group {
 // Lists every group, each one after all of its subsets.
 pub fn all_groups() -> List<Group> {
   claim every group: Group { result.has(group) }
+  claim result.size == group_count and every at, group in result { group.bits == at }
 
   groups = List.filled_by(group_count, bits => Group { bits: u16(bits) })
   prove every group: Group { groups[group.bits] == group }
   groups
+}
+
+// With the claims of all_groups, this is why a search meets a group's subsets before the group.
+pub proof fn subsets_come_first(whole: Group) {
+  claim every part: Group {
+    if whole.includes(part) { part.bits <= whole.bits }
+  }
 }
 
 pub fn Group.has(self, chapter: Chapter) -> Bool { (@bits >> chapter) & 1 == 1 }

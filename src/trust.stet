@@ -1,5 +1,5 @@
 // Slices, and the quorums and blocking sets that arise from them.
-import ./group { Chapter, Group, all_groups, max_chapters }
+import ./group { Chapter, Group, all_groups, max_chapters, subsets_come_first }
 
 // The slices of each chapter. A chapter that doesn't exist, or hasn't been heard from, has none,
 // and so it's in no quorum.
@@ -12,6 +12,15 @@ pub spec fn is_quorum(trust: Trust, group: Group) -> Bool {
   (any member: Chapter { group.has(member) }) and every member: Chapter {
     if group.has(member) {
       any slice in trust.slices[member] { is_subset(slice, group) }
+    }
+  }
+}
+
+// No smaller part of the quorum is a quorum that still has all the chapters of `around`.
+pub spec fn has_nobody_to_spare(trust: Trust, quorum: Group, around: Group) -> Bool {
+  every part: Group {
+    if is_quorum(trust, part) and is_subset(part, quorum) and is_subset(around, part) {
+      part == quorum
     }
   }
 }
@@ -45,6 +54,7 @@ pub fn Trust.find_quorum(self, within: Group, around: Group = Group {}) -> Group
     is_quorum(self, quorum) and is_subset(quorum, within) and is_subset(around, quorum)
   }
 
+  claim if result is some(quorum) { has_nobody_to_spare(self, quorum, around) }
   claim if result is none {
     every group: Group {
       not (is_quorum(self, group) and is_subset(group, within) and is_subset(around, group))
@@ -52,7 +62,10 @@ pub fn Trust.find_quorum(self, within: Group, around: Group = Group {}) -> Group
   }
 
   for group in all_groups() {
-    if within.includes(group) and group.includes(around) and @has_quorum(group) { return group }
+    if within.includes(group) and group.includes(around) and @has_quorum(group) {
+      proof subsets_come_first(group)
+      return group
+    }
   }
 
   none
