@@ -6,7 +6,8 @@
 import ./council { Council }
 import ./group { Chapter, Group, max_chapters }
 import ./node {
-  Acceptance, Confirmation, Grounds, Message, Node, Proposal, Stance, grows_to, may_accept,
+  Acceptance, Confirmation, Grounds, Message, Node, Proposal, Stance, can_accept, can_confirm,
+  grows_to, may_accept,
 }
 import ./trust { Trust, is_quorum }
 
@@ -101,6 +102,7 @@ pub fn Federation.new(council: Council) -> Federation {
 pub fn Federation.vote(edit self, id: Chapter, proposal: Proposal) { @nodes[id].vote(proposal) }
 
 pub fn Federation.try_accept(edit self, id: Chapter) -> Acceptance? {
+  claim (result is not none) == can_accept(old @nodes[id])
   claim if result is some(made) and made.grounds is :quorum(group) {
     is_quorum(@council.trust, group)
   }
@@ -115,6 +117,7 @@ pub fn Federation.try_accept(edit self, id: Chapter) -> Acceptance? {
 }
 
 pub fn Federation.try_confirm(edit self, id: Chapter) -> Confirmation? {
+  claim (result is not none) == can_confirm(old @nodes[id])
   claim if result is some(made) {
     @nodes[id].confirmation == made and is_quorum(@council.trust, made.quorum)
   }
@@ -123,12 +126,22 @@ pub fn Federation.try_confirm(edit self, id: Chapter) -> Confirmation? {
 }
 
 pub fn Federation.send(edit self, from: Chapter, to: Chapter, due: Int) {
+  // The packet says all that the sender has to say.
+  claim @in_flight.size == old @in_flight.size + 1
+    and @in_flight.last() is some(packet)
+    and packet.to == to
+    and packet.message.from == from
+    and packet.message.slices == @council.trust.slices[from]
+    and packet.message.stance == @nodes[from].stance()
+
   @in_flight.push(Packet { to, due, message: @nodes[from].message() })
 }
 
 // Takes a packet out of the network and hands it to its node.
 pub fn Federation.deliver(edit self, at: Size) {
   require at < @in_flight.size
+  spec sent = old @in_flight[at]
+  claim grows_to(sent.message.stance, @nodes[sent.to].view.stances[sent.message.from])
 
   packet = @in_flight.remove(at)
   @nodes[packet.to].hear(packet.message)

@@ -1,7 +1,7 @@
 // The rules that one chapter's node follows on one question: vote, accept, confirm. A node starts
 // out knowing only its own slices, and learns everything else from messages.
 import ./group { Chapter, Group, group_where, max_chapters }
-import ./trust { Trust, intersect, is_quorum }
+import ./trust { Trust, has_nobody_to_spare, intersect, is_quorum }
 
 // A proposal's position under its question. Any two different ones contradict each other.
 pub type Proposal = Size
@@ -68,6 +68,33 @@ pub spec fn all_accepted(view: View, group: Group, proposal: Proposal) -> Bool {
   }
 }
 
+// The node has yet to accept anything, and what it has heard gives it grounds to.
+pub spec fn can_accept(node: Node) -> Bool {
+  node.stance().accepted is none and any proposal: Proposal {
+    any group: Group {
+      may_accept(node.view, node.id, proposal, :quorum(group))
+        or may_accept(node.view, node.id, proposal, :blocking(group))
+    }
+  }
+}
+
+// The node has yet to confirm anything, and has heard a whole quorum accept a proposal.
+pub spec fn can_confirm(node: Node) -> Bool {
+  node.confirmation is none and any proposal: Proposal {
+    any quorum: Group { may_confirm(node.view, node.id, proposal, quorum) }
+  }
+}
+
+// The two views differ at most in what they hold about one chapter.
+spec fn agree_apart_from(chapter: Chapter, one: View, other: View) -> Bool {
+  every peer: Chapter {
+    if peer != chapter {
+      one.stances[peer] == other.stances[peer]
+        and one.trust.slices[peer] == other.trust.slices[peer]
+    }
+  }
+}
+
 pub fn Node.new(id: Chapter, slices: List<Group>) -> Node {
   var trust = Trust.empty()
   trust.slices[id] = slices
@@ -82,11 +109,31 @@ pub fn Node.message(self) -> Message {
 
 // Does nothing if the node has already voted or accepted.
 pub fn Node.vote(edit self, proposal: Proposal) {
+  claim @stance()
+    == if (old self).stance() == Stance {} {
+      Stance { vote: proposal }
+    } else {
+      (old self).stance()
+    }
+
   if @stance() == Stance {} { @view.stances[@id].vote = proposal }
 }
 
 // Only fills in what the node didn't know, so a message that was overtaken can't undo a newer one.
 pub fn Node.hear(edit self, message: Message) {
+  // The node keeps what it knew of the sender, and learns all the rest that the message says.
+  claim if message.from != @id {
+    known = (old @view).stances[message.from]
+    known_slices = (old @view).trust.slices[message.from]
+    @view.stances[message.from].vote == (known.vote else message.stance.vote)
+      and @view.stances[message.from].accepted == (known.accepted else message.stance.accepted)
+      and @view.trust.slices[message.from]
+        == if known_slices.is_empty() { message.slices } else { known_slices }
+  }
+
+  claim agree_apart_from(message.from, @view, old @view)
+  claim @stance() == (old self).stance() and @confirmation == old @confirmation
+
   if message.from == @id { return }
   if @view.trust.slices[message.from].is_empty() {
     @view.trust.slices[message.from] = message.slices
@@ -99,8 +146,12 @@ pub fn Node.hear(edit self, message: Message) {
 
 // Accepts a proposal if the node has grounds to, and hasn't accepted one before.
 pub fn Node.try_accept(edit self) -> Acceptance? {
+  claim (result is not none) == can_accept(old self)
   claim @stance().accepted == (result?.proposal else (old self).stance().accepted)
   claim if result is some(made) { may_accept(old @view, @id, made.proposal, made.grounds) }
+  claim if result is some(made) and made.grounds is :quorum(group) {
+    has_nobody_to_spare(@view.trust, group, Group {}.plus(@id))
+  }
 
   if @stance().accepted is not none { return none }
   acceptance = try (@view.accept_by_quorum(@id) else @view.accept_by_blocking(@id))
@@ -111,6 +162,12 @@ pub fn Node.try_accept(edit self) -> Acceptance? {
 // Confirms the proposal that the node accepted, if a quorum has accepted it too. Returns none if it
 // can't yet, or already has.
 pub fn Node.try_confirm(edit self) -> Confirmation? {
+  claim (result is not none) == can_confirm(old self)
+  claim @confirmation == (result else old @confirmation) and @view == old @view
+  claim if result is some(made) {
+    has_nobody_to_spare(@view.trust, made.quorum, Group {}.plus(@id))
+  }
+
   if @confirmation is not none { return none }
   @confirmation = @view.find_confirmation(@id)
   @confirmation
