@@ -52,13 +52,13 @@ spec fn is_true_of(node: Node, slices: [Group], stance: Stance) -> Bool {
     and grows_to(stance, node.stance())
 }
 
-spec fn won_a_quorum(trust: Trust, nodes: [Node], proposal: Proposal) -> Bool {
+pub spec fn won_a_quorum(trust: Trust, nodes: [Node], proposal: Proposal) -> Bool {
   any quorum: Group {
     is_quorum(trust, quorum) and all_voted(nodes, quorum, proposal)
   }
 }
 
-spec fn all_voted(nodes: [Node], group: Group, proposal: Proposal) -> Bool {
+pub spec fn all_voted(nodes: [Node], group: Group, proposal: Proposal) -> Bool {
   every member: Chapter {
     if group.has(member) {
       nodes.get(member) is some(node) and node.stance().vote == proposal
@@ -92,6 +92,7 @@ pub proof fn confirmations_are_backed(federation: Federation, id: Chapter) {
 
 pub fn Federation.new(council: Council) -> Federation {
   claim result.council == council
+  claim every id: Chapter { result.nodes[id].stance() == Stance {} }
 
   Federation {
     council,

@@ -73,6 +73,8 @@ pub fn Group.overlaps(self, other: Group) -> Bool {
 }
 
 pub fn Group.members(self) -> List<Chapter> {
+  claim every chapter: Chapter { result.has(chapter) == @has(chapter) }
+
   var members = List<Chapter>()
   for chapter in 0..max_chapters {
     if @has(chapter) { members.push(chapter) }

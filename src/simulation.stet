@@ -2,9 +2,9 @@
 // chooses which of the Federation's steps comes next, so nothing here can break its claims.
 import random
 import ./council { Council }
-import ./federation { Federation }
+import ./federation { Federation, all_voted, confirmations_are_backed, won_a_quorum }
 import ./group { Chapter, Group, group_where, max_chapters }
-import ./node { Acceptance, Confirmation, Proposal, Votes }
+import ./node { Acceptance, Confirmation, Proposal, Stance, Votes }
 import ./trust { Trust, is_quorum }
 
 const max_delay = 5        // A message takes from one tick to this many.
@@ -34,7 +34,9 @@ pub type Run {
 }
   // Each quorum that an event names has a full slice for each of its members.
   claim every event in @events { has_real_quorum(@federation.council.trust, event.action) }
-  claim every method { @federation.council == old @federation.council }
+  claim every method {
+    @federation.council == old @federation.council and @faults == old @faults
+  }
 
 spec fn has_real_quorum(trust: Trust, action: Action) -> Bool {
   match action {
@@ -44,9 +46,41 @@ spec fn has_real_quorum(trust: Trust, action: Action) -> Bool {
   }
 }
 
+spec fn is_up_at_start(trust: Trust, faults: Faults, id: Chapter) -> Bool {
+  not trust.slices[id].is_empty() and faults.crash_ticks[id] != 0
+}
+
+spec fn has_only_voted_results(federation: Federation, votes: Votes, id: Chapter) -> Bool {
+  trust = federation.council.trust
+  node = federation.nodes[id]
+  (if node.stance().accepted is some(proposal) { has_a_quorums_votes(trust, votes, proposal) })
+    and (if node.confirmation is some(held) { has_a_quorums_votes(trust, votes, held.proposal) })
+}
+
+spec fn has_a_quorums_votes(trust: Trust, votes: Votes, proposal: Proposal) -> Bool {
+  any quorum: Group {
+    is_quorum(trust, quorum) and every member: Chapter {
+      if quorum.has(member) { votes[member] == proposal }
+    }
+  }
+}
+
+spec fn have_same_votes(one: Federation, other: Federation) -> Bool {
+  every id: Chapter { one.nodes[id].stance().vote == other.nodes[id].stance().vote }
+}
+
 // There's no deadline: a run goes on until no message could tell any node anything new.
 pub fn run(council: Council, votes: Votes, faults: Faults, rng: random.Rng) -> Run {
   claim result.federation.council == council
+
+  // Each chapter casts the vote that it was given, unless it's down from the start.
+  claim every id: Chapter {
+    result.federation.nodes[id].stance().vote
+      == if is_up_at_start(council.trust, faults, id) { votes[id] } else { none }
+  }
+
+  // Nothing is accepted or confirmed unless a whole quorum was given that vote.
+  claim every id: Chapter { has_only_voted_results(result.federation, votes, id) }
 
   running = group_where(id => not council.trust.slices[id].is_empty())
   var state = Run {
@@ -67,7 +101,26 @@ pub fn run(council: Council, votes: Votes, faults: Faults, rng: random.Rng) -> R
     state.take_turns(recipients)
   }
 
+  prove every id: Chapter { has_only_voted_results(state.federation, votes, id) } by {
+    results_go_back_to_votes(state.federation, votes, id)
+  }
+
   state
+}
+
+// Nodes hold the votes that they were given, so the quorum that won among them won in `votes` too.
+proof fn results_go_back_to_votes(federation: Federation, votes: Votes, id: Chapter) {
+  require every voter: Chapter {
+    if federation.nodes[voter].stance().vote is some(proposal) { votes[voter] == proposal }
+  }
+
+  claim has_only_voted_results(federation, votes, id)
+
+  confirmations_are_backed(federation, id)
+  if federation.nodes[id].stance().accepted is some(proposal) {
+    prove won_a_quorum(federation.council.trust, federation.nodes, proposal)
+    prove has_a_quorums_votes(federation.council.trust, votes, proposal)
+  }
 }
 
 // Returns none for a chapter that's still running, even if it was to crash after the run settled.
@@ -76,14 +129,30 @@ pub fn Run.crashed_at(self, id: Chapter) -> Int? {
 }
 
 fn Run.crash_due(edit self) {
-  for id in @running.members().filter(id => @faults.crash_ticks[id] == @tick) {
-    @running = group_where(other => other != id and @running.has(other))
-    @record(id, :crashed)
+  claim identical(@federation, old @federation)
+  claim every id: Chapter {
+    @running.has(id) == ((old @running).has(id) and @faults.crash_ticks[id] != @tick)
   }
+
+  crashing = group_where(id => @running.has(id) and @faults.crash_ticks[id] == @tick)
+  @running = group_where(id => @running.has(id) and not crashing.has(id))
+  for id in crashing.members() { @record(id, :crashed) }
 }
 
 fn Run.cast(edit self, votes: Votes) {
-  for id in @running.members() {
+  proved require every id: Chapter { @federation.nodes[id].stance() == Stance {} }
+  claim every id: Chapter {
+    @federation.nodes[id].stance()
+      == Stance { vote: if @running.has(id) { votes[id] } else { none } }
+  }
+
+  for id in 0..max_chapters {
+    invariant every other: Chapter {
+      @federation.nodes[other].stance()
+        == Stance { vote: if other < id and @running.has(other) { votes[other] } else { none } }
+    }
+
+    if not @running.has(id) { continue }
     proposal = votes[id] else continue
     @federation.vote(id, proposal)
     @record(id, :voted(proposal))
@@ -92,6 +161,8 @@ fn Run.cast(edit self, votes: Votes) {
 
 // Returns the chapters that received something.
 fn Run.deliver_due(edit self) -> Group {
+  claim have_same_votes(@federation, old @federation)
+
   var recipients = Group {}
   while @federation.in_flight.find_where(packet => packet.due <= @tick) is some(at) {
     to = @federation.in_flight[at].to
@@ -108,6 +179,8 @@ fn Run.deliver_due(edit self) -> Group {
 
 // Only the nodes in `informed` have anything new to consider.
 fn Run.take_turns(edit self, informed: Group) {
+  claim have_same_votes(@federation, old @federation)
+
   for id in @running.members() {
     has_news = informed.has(id) and @advance(id)
     if has_news or @tick % resend_interval == 0 { @broadcast(id) }
@@ -116,6 +189,8 @@ fn Run.take_turns(edit self, informed: Group) {
 
 // Returns true if the node has something new to tell the others.
 fn Run.advance(edit self, id: Chapter) -> Bool {
+  claim have_same_votes(@federation, old @federation)
+
   acceptance = @federation.try_accept(id)
   if acceptance is some(made) { @record(id, :accepted(made)) }
   if @federation.try_confirm(id) is some(made) { @record(id, :confirmed(made)) }
@@ -123,6 +198,8 @@ fn Run.advance(edit self, id: Chapter) -> Bool {
 }
 
 fn Run.broadcast(edit self, from: Chapter) {
+  claim have_same_votes(@federation, old @federation)
+
   for to in @chapters.filter(id => id != from) {
     @sent += 1
     if @rng.below(100) < @faults.loss {
