@@ -9,7 +9,9 @@ import ./node {
   Acceptance, Confirmation, Grounds, Message, Node, Proposal, Stance, can_accept, can_confirm,
   grows_to, may_accept,
 }
-import ./trust { Trust, is_quorum }
+import ./trust {
+  Trust, has_nobody_to_spare, is_blocking_set, is_least_quorum_for, is_quorum, is_subset,
+}
 
 pub data Packet { to: Chapter, due: Int, message: Message }
 
@@ -66,6 +68,39 @@ pub spec fn all_voted(nodes: [Node], group: Group, proposal: Proposal) -> Bool {
   }
 }
 
+// A step of one node changes no other.
+pub spec fn agree_apart_from(id: Chapter, one: Federation, other: Federation) -> Bool {
+  every peer: Chapter {
+    if peer != id { identical(one.nodes[peer], other.nodes[peer]) }
+  }
+}
+
+// The rule for accepting, by the council's own slices and by where each chapter really stands.
+pub spec fn has_real_grounds(
+  federation: Federation,
+  id: Chapter,
+  proposal: Proposal,
+  grounds: Grounds,
+) -> Bool {
+  match grounds {
+    :quorum(group) => is_least_quorum_for(federation.council.trust, id, group)
+      and every member: Chapter {
+        stance = federation.nodes[member].stance()
+        if group.has(member) { stance.vote == proposal or stance.accepted == proposal }
+      }
+    :blocking(group) => is_blocking_set(federation.council.trust, id, group)
+      and have_all_accepted(federation.nodes, group, proposal)
+  }
+}
+
+pub spec fn have_all_accepted(nodes: [Node], group: Group, proposal: Proposal) -> Bool {
+  every member: Chapter {
+    if group.has(member) {
+      nodes.get(member) is some(node) and node.stance().accepted == proposal
+    }
+  }
+}
+
 // Contradictory proposals are never both confirmed.
 pub proof fn confirmations_agree(federation: Federation, one: Chapter, other: Chapter) {
   claim if federation.nodes[one].confirmation is some(first)
@@ -104,13 +139,16 @@ pub fn Federation.vote(edit self, id: Chapter, proposal: Proposal) { @nodes[id].
 
 pub fn Federation.try_accept(edit self, id: Chapter) -> Acceptance? {
   claim (result is not none) == can_accept(old @nodes[id])
-  claim if result is some(made) and made.grounds is :quorum(group) {
-    is_quorum(@council.trust, group)
-  }
+  claim if result is some(made) { has_real_grounds(old self, id, made.proposal, made.grounds) }
+  claim @nodes[id].stance().vote == (old @nodes[id]).stance().vote
+    and @nodes[id].stance().accepted == (result?.proposal else (old @nodes[id]).stance().accepted)
+    and @nodes[id].confirmation == (old @nodes[id]).confirmation
+  claim agree_apart_from(id, self, old self)
 
   spec before = self
   acceptance = @nodes[id].try_accept()
   if acceptance is some(made) {
+    proof grounds_are_real(before, id, made.proposal, made.grounds)
     proof grounds_go_back_to_a_quorum(before, id, made.proposal, made.grounds)
   }
 
@@ -120,10 +158,20 @@ pub fn Federation.try_accept(edit self, id: Chapter) -> Acceptance? {
 pub fn Federation.try_confirm(edit self, id: Chapter) -> Confirmation? {
   claim (result is not none) == can_confirm(old @nodes[id])
   claim if result is some(made) {
-    @nodes[id].confirmation == made and is_quorum(@council.trust, made.quorum)
+    is_least_quorum_for(@council.trust, id, made.quorum)
+      and have_all_accepted(@nodes, made.quorum, made.proposal)
   }
 
-  @nodes[id].try_confirm()
+  claim @nodes[id].confirmation == (result else (old @nodes[id]).confirmation)
+    and @nodes[id].view == (old @nodes[id]).view
+  claim agree_apart_from(id, self, old self)
+
+  confirmation = @nodes[id].try_confirm()
+  if confirmation is some(made) {
+    proof least_quorums_are_real(self, id, made.quorum)
+  }
+
+  confirmation
 }
 
 pub fn Federation.send(edit self, from: Chapter, to: Chapter, due: Int) {
@@ -167,5 +215,40 @@ proof fn grounds_go_back_to_a_quorum(
 
   if every peer: Chapter { federation.nodes[peer].stance().accepted != proposal } {
     prove every peer: Chapter { federation.nodes[id].view.stances[peer].accepted != proposal }
+  }
+}
+
+proof fn grounds_are_real(
+  federation: Federation,
+  id: Chapter,
+  proposal: Proposal,
+  grounds: Grounds,
+) {
+  require may_accept(federation.nodes[id].view, id, proposal, grounds)
+  require if grounds is :quorum(group) {
+    has_nobody_to_spare(federation.nodes[id].view.trust, group, Group {}.plus(id))
+  }
+
+  claim has_real_grounds(federation, id, proposal, grounds)
+
+  if grounds is :quorum(group) { least_quorums_are_real(federation, id, group) }
+}
+
+// A node has heard the slices of each member of its quorum, so it judges each part of it rightly.
+proof fn least_quorums_are_real(federation: Federation, id: Chapter, quorum: Group) {
+  require is_least_quorum_for(federation.nodes[id].view.trust, id, quorum)
+  claim is_least_quorum_for(federation.council.trust, id, quorum)
+
+  heard = federation.nodes[id].view.trust
+  prove every member: Chapter {
+    if quorum.has(member) {
+      heard.slices[member] == federation.council.trust.slices[member]
+    }
+  }
+
+  prove every part: Group {
+    if is_subset(part, quorum) and is_quorum(federation.council.trust, part) {
+      is_quorum(heard, part)
+    }
   }
 }

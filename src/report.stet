@@ -3,8 +3,9 @@ import unicode
 import ./agenda { Agenda, Question }
 import ./council { Split }
 import ./group { Chapter, Group }
+import ./history { Action }
 import ./node { Confirmation }
-import ./simulation { Action, Run }
+import ./simulation { Run }
 import ./stuck
 
 pub fn rejection(agenda: Agenda, split: Split) -> Text {
@@ -39,7 +40,7 @@ pub fn results(agenda: Agenda, title: Str, question: Question, run: Run) -> Text
 // Lists each vote, acceptance, confirmation and crash, in the order that they happened.
 pub fn timeline(agenda: Agenda, question: Question, run: Run) -> Text {
   var rows: List<List<Text>> = [["Tick", "Chapter", "Event"]]
-  for event in run.events {
+  for event in run.history.events {
     rows.push([
       "{event.tick}",
       agenda.names[event.chapter],

@@ -4,7 +4,8 @@ import random
 import ./council { Council }
 import ./federation { Federation, all_voted, confirmations_are_backed, won_a_quorum }
 import ./group { Chapter, Group, group_where, max_chapters }
-import ./node { Acceptance, Confirmation, Proposal, Stance, Votes }
+import ./history { Event, History, has_accepted, has_confirmed, has_voted }
+import ./node { Confirmation, Node, Proposal, Stance, Votes }
 import ./trust { Trust, is_quorum }
 
 const max_delay = 5        // A message takes from one tick to this many.
@@ -18,13 +19,10 @@ pub type CrashTicks = [Int?; max_chapters]
 
 pub data Faults { loss: Loss = 0, crash_ticks: CrashTicks = [none; max_chapters] }
 
-pub data Event { tick: Int, chapter: Chapter, action: Action }
-pub type Action = voted(Proposal) | accepted(Acceptance) | confirmed(Confirmation) | crashed
-
 pub type Run {
   pub readonly federation: Federation,
   pub readonly running: Group,
-  pub readonly events: List<Event> = [],
+  pub readonly history: History,
   pub readonly tick: Int = 0,
   pub readonly sent: Int = 0,
   pub readonly lost: Int = 0,
@@ -32,18 +30,21 @@ pub type Run {
   faults: Faults,
   rng: random.Rng,
 }
-  // Each quorum that an event names has a full slice for each of its members.
-  claim every event in @events { has_real_quorum(@federation.council.trust, event.action) }
+  claim @history.trust == @federation.council.trust
+  // The history has all that the nodes did, and nothing that they didn't.
+  claim every id: Chapter { is_recorded(@history.events, id, @federation.nodes[id]) }
   claim every method {
     @federation.council == old @federation.council and @faults == old @faults
   }
 
-spec fn has_real_quorum(trust: Trust, action: Action) -> Bool {
-  match action {
-    :accepted(made) => if made.grounds is :quorum(group) { is_quorum(trust, group) } else { true }
-    :confirmed(made) => is_quorum(trust, made.quorum)
-    :voted(_) | :crashed => true
-  }
+spec fn is_recorded(events: [Event], id: Chapter, node: Node) -> Bool {
+  (every proposal: Proposal {
+    has_voted(events, id, proposal) == (node.stance().vote == proposal)
+      and has_accepted(events, id, proposal) == (node.stance().accepted == proposal)
+  })
+    and every held: Confirmation {
+      has_confirmed(events, id, held) == (node.confirmation == held)
+    }
 }
 
 spec fn is_up_at_start(trust: Trust, faults: Faults, id: Chapter) -> Bool {
@@ -86,6 +87,7 @@ pub fn run(council: Council, votes: Votes, faults: Faults, rng: random.Rng) -> R
   var state = Run {
     federation: Federation(council),
     running,
+    history: History(council.trust),
     chapters: running.members(),
     faults,
     rng,
@@ -136,7 +138,7 @@ fn Run.crash_due(edit self) {
 
   crashing = group_where(id => @running.has(id) and @faults.crash_ticks[id] == @tick)
   @running = group_where(id => @running.has(id) and not crashing.has(id))
-  for id in crashing.members() { @record(id, :crashed) }
+  for id in crashing.members() { @history.record(@tick, id, :crashed) }
 }
 
 fn Run.cast(edit self, votes: Votes) {
@@ -155,7 +157,7 @@ fn Run.cast(edit self, votes: Votes) {
     if not @running.has(id) { continue }
     proposal = votes[id] else continue
     @federation.vote(id, proposal)
-    @record(id, :voted(proposal))
+    @history.record(@tick, id, :voted(proposal))
   }
 }
 
@@ -192,8 +194,8 @@ fn Run.advance(edit self, id: Chapter) -> Bool {
   claim have_same_votes(@federation, old @federation)
 
   acceptance = @federation.try_accept(id)
-  if acceptance is some(made) { @record(id, :accepted(made)) }
-  if @federation.try_confirm(id) is some(made) { @record(id, :confirmed(made)) }
+  if acceptance is some(made) { @history.record(@tick, id, :accepted(made)) }
+  if @federation.try_confirm(id) is some(made) { @history.record(@tick, id, :confirmed(made)) }
   acceptance is not none
 }
 
@@ -217,10 +219,4 @@ fn Run.is_settled(self) -> Bool {
   running.all(id => running.all(peer => nodes[id].view.stances[peer] == nodes[peer].stance()))
     // A crashed node's last words may still tip a vote.
     and @federation.in_flight.all(packet => @running.has(packet.message.from))
-}
-
-fn Run.record(edit self, chapter: Chapter, action: Action) {
-  proved require has_real_quorum(@federation.council.trust, action)
-
-  @events.push(Event { tick: @tick, chapter, action })
 }

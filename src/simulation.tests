@@ -73,8 +73,9 @@ test "about as many messages are lost as was asked for" {
 
 test "a seed repeats its run, and another seed gives another" {
   council = Council(three_of_four())
-  runs =
-    [1, 1, 2].map(seed => run(council, unanimous(), Faults { loss: 50 }, random.new(seed)).events)
+  runs = [1, 1, 2].map(
+    seed => run(council, unanimous(), Faults { loss: 50 }, random.new(seed)).history.events
+  )
   expect runs[0] == runs[1] and runs[0] != runs[2]
 }
 
@@ -113,7 +114,7 @@ test "crashes midway leave one result, and no message that could help" (seed: In
   finished = run(ballot.council, ballot.votes, Faults { loss, crash_ticks }, rng)
   expect [0, 1, 2].count(proposal => not finished.confirmers(proposal).is_empty()) <= 1
   expect not finished.could_go_further()
-  for event in finished.events {
+  for event in finished.history.events {
     crash_tick = crash_ticks[event.chapter] else continue
     expect if event.action is :crashed { event.tick == crash_tick } else { event.tick < crash_tick }
   }

@@ -25,6 +25,19 @@ pub spec fn has_nobody_to_spare(trust: Trust, quorum: Group, around: Group) -> B
   }
 }
 
+// A quorum that has the chapter in it, and nobody else that it could do without.
+pub spec fn is_least_quorum_for(trust: Trust, chapter: Chapter, group: Group) -> Bool {
+  is_quorum(trust, group)
+    and group.has(chapter)
+    and has_nobody_to_spare(trust, group, Group {}.plus(chapter))
+}
+
+// A group with a member in each of the chapter's slices.
+pub spec fn is_blocking_set(trust: Trust, chapter: Chapter, group: Group) -> Bool {
+  not trust.slices[chapter].is_empty()
+    and every slice in trust.slices[chapter] { intersect(slice, group) }
+}
+
 pub spec fn is_subset(part: Group, whole: Group) -> Bool {
   every chapter: Chapter {
     if part.has(chapter) { whole.has(chapter) }
