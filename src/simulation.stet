@@ -33,8 +33,9 @@ pub type Run {
   claim @history.trust == @federation.council.trust
   // The history has all that the nodes did, and nothing that they didn't.
   claim every id: Chapter { is_recorded(@history.events, id, @federation.nodes[id]) }
+  claim every event in @history.events { is_timely(@federation.council.trust, @faults, event) }
   claim every method {
-    @federation.council == old @federation.council and @faults == old @faults
+    @federation.council == old @federation.council and @faults == old @faults and @tick == old @tick
   }
 
 spec fn is_recorded(events: [Event], id: Chapter, node: Node) -> Bool {
@@ -47,8 +48,24 @@ spec fn is_recorded(events: [Event], id: Chapter, node: Node) -> Bool {
     }
 }
 
-spec fn is_up_at_start(trust: Trust, faults: Faults, id: Chapter) -> Bool {
-  not trust.slices[id].is_empty() and faults.crash_ticks[id] != 0
+// The chapter exists, and hasn't crashed in this tick or an earlier one.
+spec fn is_up(trust: Trust, faults: Faults, id: Chapter, tick: Int) -> Bool {
+  not trust.slices[id].is_empty() and not (faults.crash_ticks[id] is some(due) and 0 <= due <= tick)
+}
+
+spec fn knows_who_is_up(run: Run) -> Bool {
+  every id: Chapter {
+    run.running.has(id) == is_up(run.federation.council.trust, run.faults, id, run.tick)
+  }
+}
+
+// A chapter crashes only at its chosen tick, and does nothing else unless it's up.
+spec fn is_timely(trust: Trust, faults: Faults, event: Event) -> Bool {
+  if event.action is :crashed {
+    faults.crash_ticks[event.chapter] == event.tick
+  } else {
+    is_up(trust, faults, event.chapter, event.tick)
+  }
 }
 
 spec fn has_only_voted_results(federation: Federation, votes: Votes, id: Chapter) -> Bool {
@@ -72,12 +89,13 @@ spec fn have_same_votes(one: Federation, other: Federation) -> Bool {
 
 // There's no deadline: a run goes on until no message could tell any node anything new.
 pub fn run(council: Council, votes: Votes, faults: Faults, rng: random.Rng) -> Run {
-  claim result.federation.council == council
+  claim result.federation.council == council and result.faults == faults
+  claim knows_who_is_up(result)
 
   // Each chapter casts the vote that it was given, unless it's down from the start.
   claim every id: Chapter {
     result.federation.nodes[id].stance().vote
-      == if is_up_at_start(council.trust, faults, id) { votes[id] } else { none }
+      == if is_up(council.trust, faults, id, 0) { votes[id] } else { none }
   }
 
   // Nothing is accepted or confirmed unless a whole quorum was given that vote.
@@ -97,6 +115,8 @@ pub fn run(council: Council, votes: Votes, faults: Faults, rng: random.Rng) -> R
   state.cast(votes)
   state.take_turns(running)
   while not state.is_settled() {
+    invariant state.tick >= 0 and knows_who_is_up(state)
+
     state.tick += 1
     state.crash_due()
     recipients = state.deliver_due()
@@ -142,6 +162,7 @@ fn Run.crash_due(edit self) {
 }
 
 fn Run.cast(edit self, votes: Votes) {
+  proved require knows_who_is_up(self)
   proved require every id: Chapter { @federation.nodes[id].stance() == Stance {} }
   claim every id: Chapter {
     @federation.nodes[id].stance()
@@ -181,6 +202,7 @@ fn Run.deliver_due(edit self) -> Group {
 
 // Only the nodes in `informed` have anything new to consider.
 fn Run.take_turns(edit self, informed: Group) {
+  proved require knows_who_is_up(self)
   claim have_same_votes(@federation, old @federation)
 
   for id in @running.members() {
@@ -191,6 +213,7 @@ fn Run.take_turns(edit self, informed: Group) {
 
 // Returns true if the node has something new to tell the others.
 fn Run.advance(edit self, id: Chapter) -> Bool {
+  proved require is_up(@federation.council.trust, @faults, id, @tick)
   claim have_same_votes(@federation, old @federation)
 
   acceptance = @federation.try_accept(id)
@@ -200,6 +223,7 @@ fn Run.advance(edit self, id: Chapter) -> Bool {
 }
 
 fn Run.broadcast(edit self, from: Chapter) {
+  proved require is_up(@federation.council.trust, @faults, from, @tick)
   claim have_same_votes(@federation, old @federation)
 
   for to in @chapters.filter(id => id != from) {
