@@ -7,7 +7,7 @@ import ./council { Council }
 import ./group { Chapter, Group, max_chapters }
 import ./node {
   Acceptance, Confirmation, Grounds, Message, Node, Proposal, Stance, can_accept, can_confirm,
-  grows_to, may_accept,
+  grows_to, is_idle, may_accept, may_confirm,
 }
 import ./trust {
   Trust, has_nobody_to_spare, is_blocking_set, is_least_quorum_for, is_quorum, is_subset,
@@ -32,6 +32,17 @@ pub type Federation {
   claim every id: Chapter {
     every peer: Chapter {
       is_true_of(@nodes[peer], @nodes[id].view.trust.slices[peer], @nodes[id].view.stances[peer])
+    }
+  }
+  // Whoever has heard where a chapter stands has heard its slices too.
+  claim every packet in @in_flight {
+    packet.message.slices == @council.trust.slices[packet.message.from]
+  }
+  claim every id: Chapter {
+    every peer: Chapter {
+      if @nodes[id].view.stances[peer] != Stance {} {
+        @nodes[id].view.trust.slices[peer] == @council.trust.slices[peer]
+      }
     }
   }
   // Nothing is accepted unless a whole quorum voted for it.
@@ -66,6 +77,29 @@ pub spec fn all_voted(nodes: [Node], group: Group, proposal: Proposal) -> Bool {
       nodes.get(member) is some(node) and node.stance().vote == proposal
     }
   }
+}
+
+// No message could help: each running node has done all that it can, and already knows where each
+// chapter stands that could still be heard from. The steps' claims say that it then stays so.
+pub spec fn is_at_rest(federation: Federation, running: Group) -> Bool {
+  are_idle(federation, running) and has_no_news(federation, running)
+}
+
+pub spec fn are_idle(federation: Federation, group: Group) -> Bool {
+  every id: Chapter {
+    if group.has(id) { is_idle(federation.nodes[id]) }
+  }
+}
+
+pub spec fn has_no_news(federation: Federation, running: Group) -> Bool {
+  (every packet in federation.in_flight { running.has(packet.message.from) })
+    and every id: Chapter {
+      every peer: Chapter {
+        if running.has(id) and running.has(peer) {
+          federation.nodes[id].view.stances[peer] == federation.nodes[peer].stance()
+        }
+      }
+    }
 }
 
 // A step of one node changes no other.
@@ -138,7 +172,8 @@ pub fn Federation.new(council: Council) -> Federation {
 pub fn Federation.vote(edit self, id: Chapter, proposal: Proposal) { @nodes[id].vote(proposal) }
 
 pub fn Federation.try_accept(edit self, id: Chapter) -> Acceptance? {
-  claim (result is not none) == can_accept(old @nodes[id])
+  claim (result is not none) == can_accept(old @nodes[id]) and not can_accept(@nodes[id])
+  claim if result is none { identical(self, old self) }
   claim if result is some(made) { has_real_grounds(old self, id, made.proposal, made.grounds) }
   claim @nodes[id].stance().vote == (old @nodes[id]).stance().vote
     and @nodes[id].stance().accepted == (result?.proposal else (old @nodes[id]).stance().accepted)
@@ -156,7 +191,8 @@ pub fn Federation.try_accept(edit self, id: Chapter) -> Acceptance? {
 }
 
 pub fn Federation.try_confirm(edit self, id: Chapter) -> Confirmation? {
-  claim (result is not none) == can_confirm(old @nodes[id])
+  claim (result is not none) == can_confirm(old @nodes[id]) and not can_confirm(@nodes[id])
+  claim if result is none { identical(self, old self) }
   claim if result is some(made) {
     is_least_quorum_for(@council.trust, id, made.quorum)
       and have_all_accepted(@nodes, made.quorum, made.proposal)
@@ -182,6 +218,9 @@ pub fn Federation.send(edit self, from: Chapter, to: Chapter, due: Int) {
     and packet.message.from == from
     and packet.message.slices == @council.trust.slices[from]
     and packet.message.stance == @nodes[from].stance()
+  claim every running: Group {
+    if is_at_rest(old self, running) and running.has(from) { is_at_rest(self, running) }
+  }
 
   @in_flight.push(Packet { to, due, message: @nodes[from].message() })
 }
@@ -191,13 +230,21 @@ pub fn Federation.deliver(edit self, at: Size) {
   require at < @in_flight.size
   spec sent = old @in_flight[at]
   claim grows_to(sent.message.stance, @nodes[sent.to].view.stances[sent.message.from])
+  claim agree_apart_from(sent.to, self, old self)
+  claim every running: Group {
+    if is_at_rest(old self, running) { is_at_rest(self, running) }
+  }
 
   packet = @in_flight.remove(at)
   @nodes[packet.to].hear(packet.message)
+  proof slices_alone_are_no_news(old self, self, packet.to)
 }
 
 pub fn Federation.drop(edit self, at: Size) {
   require at < @in_flight.size
+  claim every running: Group {
+    if is_at_rest(old self, running) { is_at_rest(self, running) }
+  }
 
   _ = @in_flight.remove(at)
 }
@@ -249,6 +296,48 @@ proof fn least_quorums_are_real(federation: Federation, id: Chapter, quorum: Gro
   prove every part: Group {
     if is_subset(part, quorum) and is_quorum(federation.council.trust, part) {
       is_quorum(heard, part)
+    }
+  }
+}
+
+// A group only counts if its members have taken a stance, and then their slices were known already.
+proof fn slices_alone_are_no_news(before: Federation, after: Federation, id: Chapter) {
+  require before.council == after.council
+  claim if is_idle(before.nodes[id])
+      and before.nodes[id].confirmation == after.nodes[id].confirmation
+      and every peer: Chapter {
+        before.nodes[id].view.stances[peer] == after.nodes[id].view.stances[peer]
+      } {
+    is_idle(after.nodes[id])
+  }
+
+  earlier = before.nodes[id].view
+  later = after.nodes[id].view
+  if every peer: Chapter { earlier.stances[peer] == later.stances[peer] } {
+    prove every peer: Chapter {
+      if later.stances[peer] != Stance {} { earlier.trust.slices[peer] == later.trust.slices[peer] }
+    }
+
+    prove every proposal: Proposal {
+      every group: Group {
+        if may_accept(later, id, proposal, :quorum(group)) {
+          may_accept(earlier, id, proposal, :quorum(group))
+        }
+      }
+    }
+
+    prove every proposal: Proposal {
+      every group: Group {
+        if may_accept(later, id, proposal, :blocking(group)) {
+          may_accept(earlier, id, proposal, :blocking(group))
+        }
+      }
+    }
+
+    prove every proposal: Proposal {
+      every group: Group {
+        if may_confirm(later, id, proposal, group) { may_confirm(earlier, id, proposal, group) }
+      }
     }
   }
 }

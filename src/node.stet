@@ -85,6 +85,8 @@ pub spec fn can_confirm(node: Node) -> Bool {
   }
 }
 
+pub spec fn is_idle(node: Node) -> Bool { not can_accept(node) and not can_confirm(node) }
+
 // The two views differ at most in what they hold about one chapter.
 spec fn agree_apart_from(chapter: Chapter, one: View, other: View) -> Bool {
   every peer: Chapter {

@@ -2,10 +2,13 @@
 // chooses which of the Federation's steps comes next, so nothing here can break its claims.
 import random
 import ./council { Council }
-import ./federation { Federation, all_voted, confirmations_are_backed, won_a_quorum }
+import ./federation {
+  Federation, agree_apart_from, are_idle, has_no_news, is_at_rest, confirmations_are_backed,
+  won_a_quorum,
+}
 import ./group { Chapter, Group, group_where, max_chapters }
 import ./history { Event, History, has_accepted, has_confirmed, has_voted }
-import ./node { Confirmation, Node, Proposal, Stance, Votes }
+import ./node { Confirmation, Node, Proposal, Stance, Votes, is_idle }
 import ./trust { Trust, is_quorum }
 
 const max_delay = 5        // A message takes from one tick to this many.
@@ -91,6 +94,7 @@ spec fn have_same_votes(one: Federation, other: Federation) -> Bool {
 pub fn run(council: Council, votes: Votes, faults: Faults, rng: random.Rng) -> Run {
   claim result.federation.council == council and result.faults == faults
   claim knows_who_is_up(result)
+  claim is_at_rest(result.federation, result.running)
 
   // Each chapter casts the vote that it was given, unless it's down from the start.
   claim every id: Chapter {
@@ -116,6 +120,7 @@ pub fn run(council: Council, votes: Votes, faults: Faults, rng: random.Rng) -> R
   state.take_turns(running)
   while not state.is_settled() {
     invariant state.tick >= 0 and knows_who_is_up(state)
+    invariant are_idle(state.federation, state.running)
 
     state.tick += 1
     state.crash_due()
@@ -185,6 +190,9 @@ fn Run.cast(edit self, votes: Votes) {
 // Returns the chapters that received something.
 fn Run.deliver_due(edit self) -> Group {
   claim have_same_votes(@federation, old @federation)
+  claim every id: Chapter {
+    if not result.has(id) { identical(@federation.nodes[id], old @federation.nodes[id]) }
+  }
 
   var recipients = Group {}
   while @federation.in_flight.find_where(packet => packet.due <= @tick) is some(at) {
@@ -203,9 +211,21 @@ fn Run.deliver_due(edit self) -> Group {
 // Only the nodes in `informed` have anything new to consider.
 fn Run.take_turns(edit self, informed: Group) {
   proved require knows_who_is_up(self)
-  claim have_same_votes(@federation, old @federation)
+  proved require every id: Chapter {
+    if @running.has(id) and not informed.has(id) { is_idle(@federation.nodes[id]) }
+  }
 
-  for id in @running.members() {
+  claim have_same_votes(@federation, old @federation)
+  claim are_idle(@federation, @running)
+
+  for id in 0..max_chapters {
+    invariant every other: Chapter {
+      if @running.has(other) and (other < id or not informed.has(other)) {
+        is_idle(@federation.nodes[other])
+      }
+    }
+
+    if not @running.has(id) { continue }
     has_news = informed.has(id) and @advance(id)
     if has_news or @tick % resend_interval == 0 { @broadcast(id) }
   }
@@ -215,6 +235,7 @@ fn Run.take_turns(edit self, informed: Group) {
 fn Run.advance(edit self, id: Chapter) -> Bool {
   proved require is_up(@federation.council.trust, @faults, id, @tick)
   claim have_same_votes(@federation, old @federation)
+  claim is_idle(@federation.nodes[id]) and agree_apart_from(id, @federation, old @federation)
 
   acceptance = @federation.try_accept(id)
   if acceptance is some(made) { @history.record(@tick, id, :accepted(made)) }
@@ -224,7 +245,7 @@ fn Run.advance(edit self, id: Chapter) -> Bool {
 
 fn Run.broadcast(edit self, from: Chapter) {
   proved require is_up(@federation.council.trust, @faults, from, @tick)
-  claim have_same_votes(@federation, old @federation)
+  claim identical(@federation.nodes, old @federation.nodes)
 
   for to in @chapters.filter(id => id != from) {
     @sent += 1
@@ -238,6 +259,8 @@ fn Run.broadcast(edit self, from: Chapter) {
 
 // The simulator looks into every node for this, which none of them could do.
 fn Run.is_settled(self) -> Bool {
+  claim result == has_no_news(@federation, @running)
+
   nodes = @federation.nodes
   running = @running.members()
   running.all(id => running.all(peer => nodes[id].view.stances[peer] == nodes[peer].stance()))
