@@ -9,6 +9,7 @@ import ./federation {
 import ./group { Chapter, Group, group_where, max_chapters }
 import ./history { Event, History, has_accepted, has_confirmed, has_voted }
 import ./node { Confirmation, Node, Proposal, Stance, Votes, is_idle }
+import ./progress { have_confirmed, is_everyone, winner_is_confirmed }
 import ./trust { Trust, is_quorum }
 
 const max_delay = 5        // A message takes from one tick to this many.
@@ -105,6 +106,14 @@ pub fn run(council: Council, votes: Votes, faults: Faults, rng: random.Rng) -> R
   // Nothing is accepted or confirmed unless a whole quorum was given that vote.
   claim every id: Chapter { has_only_voted_results(result.federation, votes, id) }
 
+  // If nobody has crashed, every chapter confirms what a quorum was given to vote for.
+  claim every proposal: Proposal {
+    if is_everyone(council.trust, result.running)
+        and has_a_quorums_votes(council.trust, votes, proposal) {
+      have_confirmed(result.federation, result.running, proposal)
+    }
+  }
+
   running = group_where(id => not council.trust.slices[id].is_empty())
   var state = Run {
     federation: Federation(council),
@@ -132,7 +141,28 @@ pub fn run(council: Council, votes: Votes, faults: Faults, rng: random.Rng) -> R
     results_go_back_to_votes(state.federation, votes, id)
   }
 
+  prove every proposal: Proposal {
+    if is_everyone(council.trust, state.running)
+        and has_a_quorums_votes(council.trust, votes, proposal) {
+      have_confirmed(state.federation, state.running, proposal)
+    }
+  } by {
+    given_votes_win(state.federation, votes, proposal)
+    winner_is_confirmed(state.federation, state.running, proposal)
+  }
+
   state
+}
+
+proof fn given_votes_win(federation: Federation, votes: Votes, proposal: Proposal) {
+  require has_a_quorums_votes(federation.council.trust, votes, proposal)
+  require every id: Chapter {
+    if not federation.council.trust.slices[id].is_empty() {
+      federation.nodes[id].stance().vote == votes[id]
+    }
+  }
+
+  claim won_a_quorum(federation.council.trust, federation.nodes, proposal)
 }
 
 // Nodes hold the votes that they were given, so the quorum that won among them won in `votes` too.
