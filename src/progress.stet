@@ -50,7 +50,7 @@ pub proof fn winner_is_confirmed(federation: Federation, everyone: Group, propos
 }
 
 // A rival would have had a quorum's votes too, and the two quorums share a voter.
-proof fn only_the_winner_is_accepted(federation: Federation, proposal: Proposal) {
+pub proof fn only_the_winner_is_accepted(federation: Federation, proposal: Proposal) {
   require won_a_quorum(federation.council.trust, federation.nodes, proposal)
   claim every id: Chapter {
     if federation.nodes[id].stance().accepted is some(accepted) { accepted == proposal }

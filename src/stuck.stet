@@ -1,6 +1,11 @@
 // Explains why a chapter that's still running ended a run with nothing confirmed.
-import ./federation { Federation }
-import ./group { Chapter, Group, group_where }
+import ./federation { Federation, is_at_rest, won_a_quorum }
+import ./group { Chapter, Group, group_where, max_chapters }
+import ./node { Proposal }
+import ./progress {
+  accepting_quorum_confirms, is_everyone, only_the_winner_is_accepted, winner_is_confirmed,
+}
+import ./trust { is_quorum, is_subset }
 
 pub type Reason =
   | no_running_quorum  // Every quorum that the chapter is in has a crashed member.
@@ -9,17 +14,102 @@ pub type Reason =
 
 // Gives the first of the reasons that applies.
 pub fn reason(federation: Federation, running: Group, id: Chapter) -> Reason {
-  quorum = federation.council.trust.find_quorum(running, around: Group.of([id]))
+  claim match result {
+    :no_running_quorum => not has_running_quorum(federation, running, id)
+    :no_quorum_agrees => has_running_quorum(federation, running, id) and not is_won(federation)
+    :waiting(holdouts) => is_won(federation) and any quorum: Group {
+      is_running_quorum(federation, running, id, quorum) and every peer: Chapter {
+        holdouts.has(peer)
+          == (quorum.has(peer) and federation.nodes[peer].stance().accepted is none)
+      }
+    }
+  }
+
+  // A stuck chapter is only said to be waiting if there's somebody to wait for, and a crash to
+  // blame.
+  claim if result is :waiting(holdouts)
+      and is_at_rest(federation, running)
+      and federation.nodes[id].confirmation is none {
+    not holdouts.is_empty() and not is_everyone(federation.council.trust, running)
+  }
+
+  quorum = federation.council.trust.find_quorum(running, around: Group {}.plus(id))
     else return :no_running_quorum
   if not has_winner(federation) { return :no_quorum_agrees }
+  proof only_a_crash_holds_up_a_winner(federation, running, id, quorum)
   :waiting(
     group_where(peer => quorum.has(peer) and federation.nodes[peer].stance().accepted is none)
   )
 }
 
 fn has_winner(federation: Federation) -> Bool {
-  federation.nodes.filter_map(node => node.stance().vote).any(proposal => {
-    voters = group_where(id => federation.nodes[id].stance().vote == proposal)
-    federation.council.trust.find_quorum(voters) is not none
-  })
+  claim result == is_won(federation)
+
+  for id in 0..max_chapters {
+    proposal = federation.nodes[id].stance().vote else continue
+    if has_won(federation, proposal) { return true }
+  }
+
+  false
+}
+
+fn has_won(federation: Federation, proposal: Proposal) -> Bool {
+  claim result == won_a_quorum(federation.council.trust, federation.nodes, proposal)
+
+  voters = group_where(id => federation.nodes[id].stance().vote == proposal)
+  prove every id: Chapter {
+    voters.has(id) == (federation.nodes[id].stance().vote == proposal)
+  }
+
+  federation.council.trust.find_quorum(voters) is not none
+}
+
+spec fn is_won(federation: Federation) -> Bool {
+  any proposal: Proposal {
+    won_a_quorum(federation.council.trust, federation.nodes, proposal)
+  }
+}
+
+spec fn has_running_quorum(federation: Federation, running: Group, id: Chapter) -> Bool {
+  any quorum: Group { is_running_quorum(federation, running, id, quorum) }
+}
+
+spec fn is_running_quorum(
+  federation: Federation,
+  running: Group,
+  id: Chapter,
+  quorum: Group,
+) -> Bool {
+  is_quorum(federation.council.trust, quorum) and is_subset(quorum, running) and quorum.has(id)
+}
+
+proof fn only_a_crash_holds_up_a_winner(
+  federation: Federation,
+  running: Group,
+  id: Chapter,
+  quorum: Group,
+) {
+  require is_won(federation), is_running_quorum(federation, running, id, quorum)
+  claim if is_at_rest(federation, running) and federation.nodes[id].confirmation is none {
+    not is_everyone(federation.council.trust, running) and any peer: Chapter {
+      quorum.has(peer) and federation.nodes[peer].stance().accepted is none
+    }
+  }
+
+  if not is_at_rest(federation, running) { return }
+  prove every winner: Proposal {
+    if won_a_quorum(federation.council.trust, federation.nodes, winner)
+        and (is_everyone(federation.council.trust, running) or every peer: Chapter {
+          if quorum.has(peer) { federation.nodes[peer].stance().accepted is not none }
+        }) {
+      federation.nodes[id].confirmation is not none
+    }
+  } by {
+    if is_everyone(federation.council.trust, running) {
+      winner_is_confirmed(federation, running, winner)
+    } else {
+      only_the_winner_is_accepted(federation, winner)
+      accepting_quorum_confirms(federation, running, quorum, id, winner)
+    }
+  }
 }
