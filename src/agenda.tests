@@ -1,4 +1,6 @@
-import ./helpers { three_of_four, trust_of }
+import random
+import ./helpers { three_of_four, trust_from_model, trust_of }
+import ./samples { random_sample }
 
 fn complaint(text: Str) -> Text {
   _ = parse(text) catch e { return e.message() }
@@ -70,6 +72,26 @@ test "a mistake in the questions is reported with its line" {
   expect parse(sample + "question Q") fails :at_line(5, :repeated_question)
   expect parse(sample + "question ") fails :at_line(5, :no_title)
   expect parse("chapter a: a\nproposal x: a") fails :at_line(2, :no_question)
+}
+
+test "a random file is read as it was meant" (seed: Int) {
+  var rng = random.new(seed)
+  meant = random_sample(edit rng)
+  agenda = parse(meant.text)
+  expect agenda.names == meant.names
+
+  // This includes that each chapter has a slice and names only chapters, as progress.stet needs.
+  expect agenda.trust.slices.map(own => Set.of(own))
+    == trust_from_model(meant.slices).slices.map(own => Set.of(own))
+
+  expect agenda.questions.keys() == meant.questions.map(question => question.title)
+  for question in meant.questions {
+    read = agenda.questions[question.title]
+    var votes = copy question.votes
+    votes.grow_to(max_chapters, none)
+    expect read.proposals == question.proposals
+    expect read.votes.map(vote => vote.map(at => read.proposals[at])) == votes
+  }
 }
 
 test "a damaged file is read or refused, with no panic" (position: u16, new_byte: u8?) {
