@@ -1,6 +1,8 @@
 // These tests run the real main on a simulated machine.
 import server/scenarios { CommandResult, run_command }
+import ./audit
 import ./model
+import ./samples { random_sample }
 
 // Runs the command on a file with this text.
 fn ratify(text: Str, options: Str = "") -> CommandResult {
@@ -155,48 +157,48 @@ test "a trace shows each step, and the group behind it" with scenarios {
   expect ratify(trio, "--trace --crash b@1").stdout.contains("     1  b        crashed\n")
 }
 
-fn random_file(slices: model.Slices, edit rng: random.Rng) -> Text {
-  var text = "", for_x = "", for_y = ""
-  for id, own in slices {
-    written = own.map(peers => if peers.is_empty() {
-      "c{id}"
-    } else {
-      peers.map(peer => "c{peer}").join(" ")
-    })
-
-    text.add("chapter c{id}: {written.join(" | ")}\n")
-    if rng.chance(0.8) { for_x.add(" c{id}") } else { for_y.add(" c{id}") }
+// Runs a random council with random crashes, audits all that's printed, and returns it.
+fn audited_run(seed: Int, loss: Loss) -> Text {
+  var rng = random.new(seed)
+  sample = random_sample(edit rng)
+  var options = "--seed {seed} --loss {loss}", crash_ticks = List<Int?>()
+  for name in sample.names {
+    tick = if rng.chance(0.2) { rng.below(15) } else { none }
+    if tick is some(due) { options.add(" --crash {name}@{due}") }
+    crash_ticks.push(tick)
   }
 
-  "{text}question Q\nproposal x:{for_x}\nproposal y:{for_y}\n"
-}
+  outcome = ratify(sample.text, "{options} --trace")
+  expect outcome.stderr == ""
+  if model.has_disjoint_quorums(sample.slices) {
+    expect outcome.exit_code == 1
+    audit.expect_true_rejection(sample, outcome.stdout)
+  } else {
+    expect outcome.exit_code == 0
+    audit.expect_true_report(sample, crash_ticks, outcome.stdout)
+  }
 
-// Reads the group that comes after each `opening`, which ends with the group's brace.
-fn groups_after(output: Str, opening: Str) -> List<List<Int>> {
-  output.split_text(opening).list()[1..].map(rest => {
-    rest.cut('}').0.split_text(", ").map(name => name[1..].to_int() else panic("not a chapter"))
-  })
+  outcome.stdout
 }
 
 test "what's printed for a random council keeps the spec's rules" (seed: Int, loss: Loss)
     with scenarios {
-  var rng = random.new(seed)
-  slices = model.random_slices(edit rng)
-  var options = "--trace --seed {seed} --loss {loss}"
-  for id in model.everyone(slices) {
-    if rng.chance(0.2) { options.add(" --crash c{id}@{rng.below(15)}") }
-  }
+  _ = audited_run(seed, loss)
+}
 
-  outcome = ratify(random_file(slices, edit rng), options)
-  if model.has_disjoint_quorums(slices) {
-    shown = groups_after(outcome.stdout, "\{")
-    expect outcome.exit_code == 1 and shown.size == 2
-    expect shown.all(members => model.is_quorum(slices, members))
-    expect not shown[0].any(id => shown[1].has(id))
-  } else {
-    expect outcome.exit_code == 0
-    expect groups_after(outcome.stdout, "quorum \{")
-      .all(members => model.is_quorum(slices, members))
-    expect not (outcome.stdout.contains("confirmed x") and outcome.stdout.contains("confirmed y"))
+// Some kinds of line are rare, so this runs enough councils to be sure of auditing each.
+test "the audit meets every kind of line" with scenarios {
+  var printed = ""
+  for seed in 0..400 { printed.add(audited_run(seed, 20)) }
+  for wording in [
+    "Trust is rejected",
+    "by blocking set",
+    ", then crashed at tick",
+    ", then stuck",
+    "each of its quorums has a crashed chapter",
+    "no quorum voted the same way",
+    "crashes keep",
+  ] {
+    expect printed.contains(wording)
   }
 }

@@ -38,6 +38,19 @@ pub fn is_quorum(slices: Slices, members: [Int]) -> Bool {
   not members.is_empty() and largest_quorum(slices, members) == members
 }
 
+// A quorum that has the chapters of `around`, and couldn't keep them if any other member left.
+pub fn is_least_quorum(slices: Slices, members: [Int], around: [Int]) -> Bool {
+  is_quorum(slices, members) and around.all(id => members.has(id)) and members.all(leaver => {
+    rest = largest_quorum(slices, members.filter(id => id != leaver))
+    rest.is_empty() or not around.all(id => rest.has(id))
+  })
+}
+
+// Each of the chapter's slices has a peer in the group.
+pub fn blocks(slices: Slices, id: Int, group: [Int]) -> Bool {
+  slices[id].all(peers => peers.any(peer => group.has(peer)))
+}
+
 // Tries each way to put the chapters in two rooms.
 pub fn has_disjoint_quorums(slices: Slices) -> Bool {
   for rooms in 0..1 << slices.size {
@@ -59,9 +72,7 @@ pub fn confirmers(slices: Slices, running: [Int], voters: [Int]) -> List<Int> {
   loop {
     backed = largest_quorum(slices, running.filter(id => voters.has(id) or accepted.has(id)))
     next = running.filter(id => {
-      accepted.has(id)
-        or backed.has(id)
-        or slices[id].all(peers => peers.any(peer => accepted.has(peer)))
+      accepted.has(id) or backed.has(id) or blocks(slices, id, accepted)
     })
 
     if next == accepted { return largest_quorum(slices, accepted) }
