@@ -27,6 +27,10 @@ const exit_bad_input: u8 = 2
 const exit_output_lost: u8 = 3
 
 fn main() -> u8 {
+  // So the file, the options and the seed decide the output.
+  claim never uses Random
+  claim never uses Clock
+
   options = cli.read<Options>("ratify") catch e { return cli.report(e) }
   text = io.read_text(options.file.path()) catch e { return complain(exit_bad_input, "{e}") }
   business = agenda.parse(text) catch e { return complain(exit_bad_input, e.message()) }

@@ -103,6 +103,10 @@ test "a crash that's due after the vote has settled changes nothing" with scenar
   expect ratify(trio, "--crash a@9223372036854775807") == ratify(trio)
 }
 
+test "a message that reaches a crashed chapter isn't counted as lost" with scenarios {
+  expect ratify(trio, "--loss 0 --crash c@0").stdout.count("with 0 of") == 2
+}
+
 test "a bad crash is reported" with scenarios {
   (options, message) = each(
     ("--crash a", "expected CHAPTER@TICK, as in alps@5"),
@@ -184,6 +188,19 @@ fn audited_run(seed: Int, loss: Loss) -> Text {
 test "what's printed for a random council keeps the spec's rules" (seed: Int, loss: Loss)
     with scenarios {
   _ = audited_run(seed, loss)
+}
+
+test "a run repeats exactly, and --trace only adds the traces" (seed: Int, loss: Loss)
+    with scenarios {
+  var rng = random.new(seed)
+  sample = random_sample(edit rng)
+  options = "--seed {seed} --loss {loss} --crash {sample.names[0]}@{rng.below(15)}"
+  traced = ratify(sample.text, "{options} --trace")
+  expect ratify(sample.text, "{options} --trace") == traced
+
+  blocks =
+    traced.stdout.trim_end().split_text("\n\n").filter(block => not block.starts_with("  Tick"))
+  expect ratify(sample.text, options).stdout == blocks.join("\n\n") + "\n"
 }
 
 // Some kinds of line are rare, so this runs enough councils to be sure of auditing each.

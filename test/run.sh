@@ -33,6 +33,12 @@ expect_text err 'no such file or folder'
 expect_exit 0 "$PROGRAM" --help
 expect_text out usage
 
+# Output that can't be written isn't passed off as a result.
+for file in sound split; do
+  expect_exit 3 sh -c '"$0" "$1" > /dev/full' "$PROGRAM" "$file"
+  expect_text err 'the output is incomplete'
+done
+
 # The largest council: ten chapters with 126 slices each, on the worst network. Any six are a quorum.
 all='a b c d e f g h i j'
 for chapter in $all; do
