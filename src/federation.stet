@@ -287,11 +287,6 @@ proof fn least_quorums_are_real(federation: Federation, id: Chapter, quorum: Gro
   claim is_least_quorum_for(federation.council.trust, id, quorum)
 
   heard = federation.nodes[id].view.trust
-  prove every member: Chapter {
-    if quorum.has(member) {
-      heard.slices[member] == federation.council.trust.slices[member]
-    }
-  }
 
   prove every part: Group {
     if is_subset(part, quorum) and is_quorum(federation.council.trust, part) {
@@ -314,10 +309,6 @@ proof fn slices_alone_are_no_news(before: Federation, after: Federation, id: Cha
   earlier = before.nodes[id].view
   later = after.nodes[id].view
   if every peer: Chapter { earlier.stances[peer] == later.stances[peer] } {
-    prove every peer: Chapter {
-      if later.stances[peer] != Stance {} { earlier.trust.slices[peer] == later.trust.slices[peer] }
-    }
-
     prove every proposal: Proposal {
       every group: Group {
         if may_accept(later, id, proposal, :quorum(group)) {

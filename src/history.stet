@@ -71,5 +71,4 @@ pub fn History.record(edit self, tick: Int, chapter: Chapter, action: Action) {
   claim @events == old @events + [Event { tick, chapter, action }] and @trust == old @trust
 
   @events.push(Event { tick, chapter, action })
-  prove every at in 0..@events.size { @events[..at] == (old @events)[..at] }
 }

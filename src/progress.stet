@@ -41,7 +41,6 @@ pub proof fn winner_is_confirmed(federation: Federation, everyone: Group, propos
     if everyone.has(id) { is_subset(trust.slices[id][0], everyone) }
   }
 
-  prove is_quorum(trust, everyone)
   prove every id: Chapter {
     if everyone.has(id) { federation.nodes[id].confirmation?.proposal == proposal }
   } by {
@@ -125,6 +124,4 @@ pub proof fn accepting_quorum_confirms(
   claim federation.nodes[id].confirmation?.proposal == proposal
 
   prove may_confirm(federation.nodes[id].view, id, proposal, quorum)
-
-  confirmations_are_backed(federation, id)
 }

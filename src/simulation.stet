@@ -172,12 +172,6 @@ proof fn results_go_back_to_votes(federation: Federation, votes: Votes, id: Chap
   }
 
   claim has_only_voted_results(federation, votes, id)
-
-  confirmations_are_backed(federation, id)
-  if federation.nodes[id].stance().accepted is some(proposal) {
-    prove won_a_quorum(federation.council.trust, federation.nodes, proposal)
-    prove has_a_quorums_votes(federation.council.trust, votes, proposal)
-  }
 }
 
 // Returns none for a chapter that's still running, even if it was to crash after the run settled.
