@@ -1,10 +1,11 @@
 // Runs one question's vote over a network that loses, delays and reorders messages. This only
 // chooses which of the Federation's steps comes next, so nothing here can break its claims.
+part proofs/simulation
+
 import random
 import ./council { Council }
 import ./federation {
-  Federation, agree_apart_from, are_idle, has_no_news, is_at_rest, confirmations_are_backed,
-  won_a_quorum,
+  Federation, agree_apart_from, are_idle, has_no_news, is_at_rest, won_a_quorum,
 }
 import ./group { Chapter, Group, group_where, max_chapters }
 import ./history { Event, History, has_accepted, has_confirmed, has_voted }
@@ -79,6 +80,14 @@ spec fn has_only_voted_results(federation: Federation, votes: Votes, id: Chapter
     and (if node.confirmation is some(held) { has_a_quorums_votes(trust, votes, held.proposal) })
 }
 
+spec fn have_confirmed_any_winner(federation: Federation, group: Group, votes: Votes) -> Bool {
+  every proposal: Proposal {
+    if has_a_quorums_votes(federation.council.trust, votes, proposal) {
+      have_confirmed(federation, group, proposal)
+    }
+  }
+}
+
 spec fn has_a_quorums_votes(trust: Trust, votes: Votes, proposal: Proposal) -> Bool {
   any quorum: Group {
     is_quorum(trust, quorum) and every member: Chapter {
@@ -107,11 +116,8 @@ pub fn run(council: Council, votes: Votes, faults: Faults, rng: random.Rng) -> R
   claim every id: Chapter { has_only_voted_results(result.federation, votes, id) }
 
   // If nobody has crashed, every chapter confirms what a quorum was given to vote for.
-  claim every proposal: Proposal {
-    if is_everyone(council.trust, result.running)
-        and has_a_quorums_votes(council.trust, votes, proposal) {
-      have_confirmed(result.federation, result.running, proposal)
-    }
+  claim if is_everyone(council.trust, result.running) {
+    have_confirmed_any_winner(result.federation, result.running, votes)
   }
 
   running = group_where(id => not council.trust.slices[id].is_empty())
@@ -137,41 +143,9 @@ pub fn run(council: Council, votes: Votes, faults: Faults, rng: random.Rng) -> R
     state.take_turns(recipients)
   }
 
-  prove every id: Chapter { has_only_voted_results(state.federation, votes, id) } by {
-    results_go_back_to_votes(state.federation, votes, id)
-  }
-
-  prove every proposal: Proposal {
-    if is_everyone(council.trust, state.running)
-        and has_a_quorums_votes(council.trust, votes, proposal) {
-      have_confirmed(state.federation, state.running, proposal)
-    }
-  } by {
-    given_votes_win(state.federation, votes, proposal)
-    winner_is_confirmed(state.federation, state.running, proposal)
-  }
-
+  proof results_go_back_to_votes(state.federation, votes)
+  proof votes_get_through(state.federation, state.running, votes)
   state
-}
-
-proof fn given_votes_win(federation: Federation, votes: Votes, proposal: Proposal) {
-  require has_a_quorums_votes(federation.council.trust, votes, proposal)
-  require every id: Chapter {
-    if not federation.council.trust.slices[id].is_empty() {
-      federation.nodes[id].stance().vote == votes[id]
-    }
-  }
-
-  claim won_a_quorum(federation.council.trust, federation.nodes, proposal)
-}
-
-// Nodes hold the votes that they were given, so the quorum that won among them won in `votes` too.
-proof fn results_go_back_to_votes(federation: Federation, votes: Votes, id: Chapter) {
-  require every voter: Chapter {
-    if federation.nodes[voter].stance().vote is some(proposal) { votes[voter] == proposal }
-  }
-
-  claim has_only_voted_results(federation, votes, id)
 }
 
 // Returns none for a chapter that's still running, even if it was to crash after the run settled.
@@ -220,6 +194,8 @@ fn Run.deliver_due(edit self) -> Group {
 
   var recipients = Group {}
   while @federation.in_flight.find_where(packet => packet.due <= @tick) is some(at) {
+    invariant have_same_votes(@federation, old @federation)
+
     to = @federation.in_flight[at].to
     if @running.has(to) {
       recipients = recipients.plus(to)
