@@ -231,6 +231,7 @@ pub fn Federation.send(edit self, from: Chapter, to: Chapter, due: Int) {
 pub fn Federation.deliver(edit self, at: Size) {
   require at < @in_flight.size
   spec sent = old @in_flight[at]
+  claim @in_flight == (old @in_flight).without(at)
   claim grows_to(sent.message.stance, @nodes[sent.to].view.stances[sent.message.from])
   claim @nodes[sent.to].stance() == (old @nodes)[sent.to].stance()
     and @nodes[sent.to].confirmation == (old @nodes)[sent.to].confirmation
@@ -246,6 +247,7 @@ pub fn Federation.deliver(edit self, at: Size) {
 
 pub fn Federation.drop(edit self, at: Size) {
   require at < @in_flight.size
+  claim @in_flight == (old @in_flight).without(at)
   claim every running: Group {
     if is_at_rest(old self, running) { is_at_rest(self, running) }
   }

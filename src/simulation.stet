@@ -187,6 +187,7 @@ fn Run.cast(edit self, votes: Votes) {
 
 // Returns the chapters that received something.
 fn Run.deliver_due(edit self) -> Group {
+  claim every packet in @federation.in_flight { packet.due > @tick }
   claim have_same_votes(@federation, old @federation)
   claim every id: Chapter {
     if not result.has(id) { identical(@federation.nodes[id], old @federation.nodes[id]) }
