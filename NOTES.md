@@ -27,7 +27,9 @@
 - Every node sends to every other when it votes or accepts, and again every 5 ticks. Peers learn its
   slices from those messages.
 - The count of lost messages leaves out those that reached a crashed chapter.
-- A reported quorum has nobody to spare, and chapters may report different ones for one result.
+- A reported quorum has nobody to spare, apart from the chapter that reports it, so chapters may
+  report different ones for one result.
+- A reported blocking set has every chapter that the node had heard accept, needed or not.
 - A chapter's name is one word, with no digit at its start and no `:`, `|` or `@`. Names are compared
   exactly as they're written.
 - A chapter that needs nobody else lists itself as a slice. An empty slice is a mistake.

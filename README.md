@@ -73,23 +73,49 @@ the chapters that vote for it, and contradicts the other proposals under its que
 
 ## What's proved
 
-For all slices, and any order in which messages arrive or are lost and nodes crash:
+For all slices and votes, and any order in which messages arrive or are lost and nodes crash:
 
 - Trust is rejected exactly when it has two disjoint quorums, and the two that come with the
-  rejection are such a pair. A vote can only be held under trust that has passed.
+  rejection are such a pair, with nobody to spare. A vote can only be held under trust that has
+  passed.
 - Two chapters never confirm different proposals on one question.
-- Each quorum behind an acceptance or a confirmation contains a full slice for each of its members.
-  A confirming quorum has the confirming chapter in it, and all of its members have accepted.
-- Nothing is accepted or confirmed unless a whole quorum voted for it.
+- Each chapter casts the vote that the run was given for it, unless it's down from tick 0. Nothing
+  is accepted or confirmed unless a whole quorum was given that vote.
+- A quorum behind an acceptance or a confirmation contains a full slice for each of its members, and
+  has the chapter in it, with nobody else to spare. For an acceptance, each member had already voted
+  for the proposal or accepted it. For a confirmation, each had already accepted it.
+- A blocking set has a member in each of the chapter's slices, and all of its members had already
+  accepted the proposal.
+- The trace has each vote, acceptance and confirmation that the chapters hold, and no others.
 - No chapter takes back or changes a vote, an acceptance or a confirmation.
-- A node's searches overlook no quorum or blocking set in what it has heard.
+- A chapter crashes only at its chosen tick, and from that tick on it doesn't vote, accept or
+  confirm.
+- A node learns what a message tells it. When it tries to accept or confirm, it overlooks no quorum
+  or blocking set in what it has heard.
+- When a run ends, no message that's on its way, or that a running chapter could send, would take
+  any running chapter further.
+- When a run ends and nobody has crashed, every chapter has confirmed what a quorum voted for.
+- The reason that's chosen for a stuck vote is true. Crashes are only blamed if somebody crashed.
 
-The proofs take it that nodes follow the rules until they crash. Nodes that lie aren't simulated.
+The compiler also checks that the program reads no clock and no random numbers but the seed's.
+
+### Where the proofs stop
+
+- They start from the slices, votes and crash ticks as they were read, and end at the results before
+  those are put into words.
+- They don't say that a run ends, or that it can't panic. Indexes and sums that the compiler can't
+  prove safe are checked at run time.
+- That votes get through, and that a crash is to blame, rest on each chapter having a slice and on
+  slices naming only the council's chapters. The file's reader sees to that, and it's only tested.
+- They take it that nodes follow the rules until they crash. Nodes that lie aren't simulated.
 
 ## What's only tested
 
-- Reading the file and the options, and putting the results into words. The printed quorums and
-  rejections of random councils are compared with a separate model.
-- That votes get through: with no crashes, every chapter confirms what a quorum voted for.
-- That a run ends, that no message could then help, and that the reason for a stuck vote is true.
-- That a crashed node does nothing more, and that a seed repeats its run.
+- Reading the file and the options. Random files, with thresholds, abstentions and several
+  questions, are compared with what they were meant to say.
+- Putting the results into words. For random councils and crashes, the printed trace is replayed
+  against a separate model, and each row, stuck reason and count of confirmations has to match it.
+- That nodes keep sending, so that a run ends, up to the largest council at 99% loss.
+- The network's timing and its counts of messages, on a few fixed runs.
+- That the same file, options and seed give the same output.
+- The exit codes.
