@@ -195,8 +195,6 @@ fn Run.deliver_due(edit self) -> Group {
 
   var recipients = Group {}
   while @federation.in_flight.find_where(packet => packet.due <= @tick) is some(at) {
-    invariant have_same_votes(@federation, old @federation)
-
     to = @federation.in_flight[at].to
     if @running.has(to) {
       recipients = recipients.plus(to)

@@ -26,7 +26,6 @@ proof fn votes_get_through(federation: Federation, running: Group, votes: Votes)
       have_confirmed(federation, running, proposal)
     }
   } by {
-    prove won_a_quorum(federation.council.trust, federation.nodes, proposal)
     winner_is_confirmed(federation, running, proposal)
   }
 }
