@@ -74,6 +74,18 @@ test "a mistake in the questions is reported with its line" {
   expect parse("chapter a: a\nproposal x: a") fails :at_line(2, :no_question)
 }
 
+test "a second colon doesn't turn the voters into part of the proposal" {
+  expect complaint(sample + "question R\nproposal x: a  # absent: b")
+    == "line 6: there's no chapter called #"
+  expect complaint(sample + "question R\nproposal x: a b:")
+    == "line 6: there's no chapter called b:"
+}
+
+test "the end of a tag isn't taken for a voter" {
+  expect complaint("chapter fr: fr\nquestion Q\nproposal name:fr")
+    == "line 3: expected a proposal, a colon, a space and then its voters"
+}
+
 test "a random file is read as it was meant" (seed: Int) {
   var rng = random.new(seed)
   meant = random_sample(edit rng)
