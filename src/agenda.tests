@@ -106,6 +106,42 @@ test "a random file is read as it was meant" (seed: Int) {
   }
 }
 
+// These chapters are named like the parts of the tags, so that a line that's cut in the wrong place
+// would still make sense.
+const regions: List<Text> = ["de", "fr", "left"]
+
+fn some_regions(edit rng: random.Rng) -> List<Text> {
+  var chosen = copy regions
+  rng.shuffle(edit chosen)
+  chosen.truncate(rng.between(0, regions.size))
+  chosen
+}
+
+test "a proposal's line is read as it was meant, or refused if it has a slip" (seed: Int) {
+  var rng = random.new(seed)
+  value = rng.choice(["", "=yes", "=#fff", "=Route #5", "=Mo 10:00"]) else panic("no value")
+  tag = "name{some_regions(edit rng).map(part => ":{part}").join("")}{value}"
+  voters = some_regions(edit rng)
+  listed = voters.join(" ")
+  others = some_regions(edit rng).join(" ")
+  start = "{regions.map(name => "chapter {name}: fr\n").join("")}question Q\nproposal"
+
+  question = parse("{start} {tag}: {listed}").questions["Q"]
+  expect question.proposals == [tag]
+  for id, name in regions { expect (question.votes[id] == 0) == voters.has(name) }
+
+  for slip in [
+    "{tag} {listed}",
+    "{tag}; {listed}",
+    "{tag}: {listed} # absent: {others}",
+    "{tag}: {listed} #absent:{others}",
+    "{tag}: {listed}: {others}",
+    "{tag}: {listed} proposal rival: {others}",
+  ] {
+    expect parse("{start} {slip}") fails :at_line(5, _)
+  }
+}
+
 test "a damaged file is read or refused, with no panic" (position: u16, new_byte: u8?) {
   var input = copy sample.bytes
   index = Int(position) % input.size
