@@ -69,7 +69,8 @@ the file or the options, and 3 if the output couldn't be written.
 
 `|` separates slices, so alps is convinced by baltic and coast together, or by delta alone.
 `2 of …` is short for each way to pick two. A chapter is always in its own slices. A proposal lists
-the chapters that vote for it, and contradicts the other proposals under its question.
+the chapters that vote for it, and contradicts the other proposals under its question. Its name
+ends at the first colon that's followed by a space or ends the line, so `name:fr` is a whole name.
 
 ## What's proved
 

@@ -27,6 +27,7 @@ pub type Problem =
   | no_title
   | repeated_question
   | no_question
+  | bad_proposal
   | repeated_proposal(Text)
   | second_vote(Text)
 
@@ -52,6 +53,7 @@ fn Problem.message(self) -> Text {
     :no_title => "the question has no title"
     :repeated_question => "there's already a question with this title"
     :no_question => "a proposal has to come after its question"
+    :bad_proposal => "expected a proposal, a colon, a space and then its voters"
     :repeated_proposal(name) => "{name} is already proposed for this question"
     :second_vote(name) => "{name} has already voted on this question"
   }
@@ -61,7 +63,7 @@ pub fn parse(text: Str) -> Agenda fails Error {
   // The names are read first, since a slice may name a chapter that comes later.
   var names = List<Text>()
   for_each_entry(text, (keyword, rest) => {
-    if keyword == "chapter" { add_name(edit names, cut_label(rest).0) }
+    if keyword == "chapter" { add_name(edit names, cut_chapter(rest).0) }
   })
 
   var agenda = Agenda { names, trust: Trust.empty() }
@@ -90,11 +92,23 @@ fn for_each_entry(text: Str, handle: fn(Str, Str) fails Problem) fails Error {
   }
 }
 
-// Cuts at the last colon, since a tag such as sidewalk:left may have its own.
-fn cut_label(entry: Str) -> (Str, Str) {
+// Cuts a chapter's name from its slices.
+fn cut_chapter(entry: Str) -> (Str, Str) {
   (label, some(chapters)) = entry.cut_last(':') else fail Problem.no_colon
   if label.is_blank() { fail Problem.no_colon }
   (label.trim(), chapters)
+}
+
+// Cuts a proposal from its voters, at the first colon that ends a word. A tag such as sidewalk:left
+// has colons of its own.
+fn cut_proposal(entry: Str) -> (Str, Str) {
+  (name, voters) = match entry.cut_text(": ") {
+    (name, some(voters)) => (name, voters)
+    (_, none) => (entry.strip_suffix(":") else fail Problem.bad_proposal, "")
+  }
+
+  if name.is_blank() { fail Problem.bad_proposal }
+  (name.trim(), voters)
 }
 
 fn add_name(edit names: List<Text>, name: Str) {
@@ -114,7 +128,7 @@ fn Agenda.known_chapter(self, name: Str) -> Chapter {
 }
 
 fn Agenda.add_slices(edit self, entry: Str) {
-  (name, alternatives) = cut_label(entry)
+  (name, alternatives) = cut_chapter(entry)
   chapter = @known_chapter(name)
   for alternative in alternatives.split('|') {
     for peers in @read_alternative(alternative.words().list()) {
@@ -142,7 +156,7 @@ fn Agenda.add_question(edit self, title: Str) {
 }
 
 fn Agenda.add_proposal(edit self, entry: Str) {
-  (name, listed) = cut_label(entry)
+  (name, listed) = cut_proposal(entry)
   voters = @read_group(listed.words().list())
   if @questions.is_empty() { fail Problem.no_question }
   edit question = @questions.value_at(@questions.size - 1)

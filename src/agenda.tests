@@ -71,6 +71,7 @@ test "a mistake in the questions is reported with its line" {
   expect parse(sample + "proposal z: c") fails :at_line(5, :unknown_chapter("c"))
   expect parse(sample + "question Q") fails :at_line(5, :repeated_question)
   expect parse(sample + "question ") fails :at_line(5, :no_title)
+  expect parse(sample + "proposal {each("", ":", ": b", "z:b")}") fails :at_line(5, :bad_proposal)
   expect parse("chapter a: a\nproposal x: a") fails :at_line(2, :no_question)
 }
 
