@@ -41,6 +41,11 @@ test "a mistake in the chapters is reported with its line" {
   expect parse("chapter a\u{1b}: a") fails :at_line(1, :unprintable)
 }
 
+test "a comment can't hide a chapter behind a lone carriage return" {
+  expect complaint("chapter a: a\n# New this year\rchapter b: b")
+    == "line 2: there's a character that can't be printed"
+}
+
 test "a name can't be mistaken for other syntax" {
   expect parse("chapter {each("2nd", "a b", "a:b", "a|b", "a@b")}: a") fails :at_line(
     1,
