@@ -46,6 +46,17 @@ test "a comment can't hide a chapter behind a lone carriage return" {
     == "line 2: there's a character that can't be printed"
 }
 
+// The first six break a line in some editors. The others hide or reorder text on a screen.
+test "no kind of line may have a character that changes how the file looks" {
+  mark = each("\r", "\u{b}", "\u{c}", "\u{85}", "\u{2028}", "\u{2029}", "\u{1b}", "\u{202e}")
+  var lines: List<Text> = ["# Note", "chapter a: a", "question Q", "  # Note", "proposal x: a"]
+  at = each(0..lines.size)
+  line = lines[at]
+  cut = each(line.size - line.trim_start().size + 1..line.size)
+  lines[at] = "{line[..cut]}{mark}{line[cut..]}"
+  expect parse(lines.join("\n")) fails :at_line(number, :unprintable) and number == at + 1
+}
+
 test "a name can't be mistaken for other syntax" {
   expect parse("chapter {each("2nd", "a b", "a:b", "a|b", "a@b")}: a") fails :at_line(
     1,
