@@ -32,6 +32,8 @@
 - A reported blocking set has every chapter that the node had heard accept, needed or not.
 - A chapter's name is one word, with no digit at its start and no `:`, `|` or `@`. Names are compared
   exactly as they're written.
+- Lines end with LF or CR LF. Apart from tabs, a control character, a line separator or a mark that
+  changes the text's direction is a mistake, even in a comment.
 - A chapter that needs nobody else lists itself as a slice. An empty slice is a mistake.
 - A chapter may abstain, and a proposal may have no voters. Voting twice on a question is a mistake,
   and so is repeating a question's title.

@@ -85,8 +85,10 @@ fn for_each_entry(text: Str, handle: fn(Str, Str) fails Problem) fails Error {
   for index, raw_line in text.trim_prefix("\u{feff}").lines() {
     spaced = raw_line.replace("\t", " ")
     line = spaced.trim()
-    if line.is_empty() or line.starts_with("#") { continue }
+
+    // Comments are checked too, since text after such a character can look like a new line.
     if line.chars.any(c => c.is_unsafe_to_print()) { fail Error.at_line(index + 1, :unprintable) }
+    if line.is_empty() or line.starts_with("#") { continue }
     (keyword, rest) = line.cut(' ')
     handle(keyword, (rest else "").trim()) catch problem { fail Error.at_line(index + 1, problem) }
   }
