@@ -1,0 +1,17 @@
+#!/bin/sh
+# Tests that the built program, $PROGRAM, takes time in proportion to its file. Each of these runs
+# takes about a second, and would take minutes if each line were compared with all those before it.
+set -eu
+
+# Runs the program on the file `in`, and checks that it prints a line that matches.
+expect_soon() {
+  timeout 30 "$PROGRAM" in > out || { echo "$1: exit code $?, where 124 is a timeout"; exit 1; }
+  grep -q -- "$2" out || { echo "$1: expected '$2'"; exit 1; }
+}
+
+{
+  printf 'chapter a: a\nquestion Q\n'
+  seq -f 'proposal ref=%06g:' 400000
+  echo 'proposal last: a'
+} > in
+expect_soon 'many proposals' '^1 of 1 confirmed last'
