@@ -15,3 +15,18 @@ expect_soon() {
   echo 'proposal last: a'
 } > in
 expect_soon 'many proposals' '^1 of 1 confirmed last'
+
+{
+  echo 'chapter a: a'
+  seq -f 'question Number %06g' 200000
+  printf 'question Last\nproposal last: a\n'
+} > in
+expect_soon 'many questions' '^1 of 1 confirmed last'
+
+{
+  seq -f '# Comment %06g' 400000
+  printf 'chapter b: a\nchapter a: '
+  yes 'a b |' | head -n 400000 | tr -d '\n'
+  echo a
+} > in
+expect_soon 'many comments and slices' '^Trust is sound: 2 chapters'
