@@ -67,11 +67,15 @@ pub fn parse(text: Str) -> Agenda fails Error {
   })
 
   var agenda = Agenda { names, trust: Trust.empty() }
+  var proposed = Set<Text>()  // Under the latest question.
   for_each_entry(text, (keyword, rest) => {
     match keyword {
       "chapter" => agenda.add_slices(rest)
-      "question" => agenda.add_question(rest)
-      "proposal" => agenda.add_proposal(rest)
+      "question" => {
+        agenda.add_question(rest)
+        proposed = Set()
+      }
+      "proposal" => agenda.add_proposal(rest, edit proposed)
       else => fail Problem.unknown_keyword
     }
   })
@@ -157,12 +161,12 @@ fn Agenda.add_question(edit self, title: Str) {
   @questions[title] = Question {}
 }
 
-fn Agenda.add_proposal(edit self, entry: Str) {
+fn Agenda.add_proposal(edit self, entry: Str, edit proposed: Set<Text>) {
   (name, listed) = cut_proposal(entry)
   voters = @read_group(listed.words().list())
   if @questions.is_empty() { fail Problem.no_question }
   edit question = @questions.value_at(@questions.size - 1)
-  if question.proposals.has(name) { fail Problem.repeated_proposal(name) }
+  if not proposed.add(name) { fail Problem.repeated_proposal(name) }
   for voter in voters.members() {
     if question.votes[voter] is not none { fail Problem.second_vote(@names[voter]) }
     question.votes[voter] = question.proposals.size
