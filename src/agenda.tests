@@ -103,6 +103,22 @@ test "the end of a tag isn't taken for a voter" {
     == "line 3: expected a proposal, a colon, a space and then its voters"
 }
 
+test "a question can't be asked again with a no-break space after its title" {
+  expect parse(sample + "question Q\u{a0}") fails :at_line(5, :repeated_question)
+}
+
+test "an accent that's typed as two characters doesn't make a new proposal or chapter" {
+  proposals = "proposal caf\u{e9}:\nproposal cafe\u{301}: b"
+  expect parse(sample + proposals) fails :at_line(6, :repeated_proposal(_))
+  chapters = "chapter \u{e9}: a\nchapter e\u{301}: a"
+  expect parse(sample + chapters) fails :at_line(6, :repeated_chapter(_))
+}
+
+test "a proposal can't be called what's printed for no vote" {
+  expect complaint(sample + "proposal -: b")
+    == "line 5: a proposal can't be called -, which stands for no vote"
+}
+
 test "a random file is read as it was meant" (seed: Int) {
   var rng = random.new(seed)
   meant = random_sample(edit rng)
