@@ -119,6 +119,45 @@ test "a proposal can't be called what's printed for no vote" {
     == "line 5: a proposal can't be called -, which stands for no vote"
 }
 
+// Each row has ways to type one word, and no two rows read the same.
+const spellings: List<List<Text>> = [
+  ["H\u{e9}rault", "He\u{301}rault", "H\u{e9}\u{ad}rault", "He\u{200d}\u{301}rault"],
+  ["Herault", "Her\u{200b}ault", "\u{feff}Herault"],
+  ["herault", "herault\u{2060}"],
+  ["Vi\u{1ec7}t", "Vie\u{323}\u{302}t", "Vie\u{302}\u{323}t"],
+  ["m\u{b2}", "m\u{b2}\u{fe0f}"],
+  ["m2"],
+]
+
+// Types the words of those rows, in any of their spellings and with any of the gaps between them.
+fn typed(rows: [Int], gaps: [Text], edit rng: random.Rng) -> Text {
+  var text = ""
+  for row in rows {
+    if not text.is_empty() { text.add(rng.choice(gaps) else panic("no gaps")) }
+    text.add(rng.choice(spellings[row]) else panic("no spellings"))
+  }
+
+  if rng.chance(0.2) { text + "\u{a0}" } else { text }
+}
+
+test "a name is refused as a repeat exactly when it reads like an earlier one" (seed: Int) {
+  var rng = random.new(seed)
+  rows = List.filled_by(rng.between(1, 2), _ => rng.below(spellings.size))
+  others = if rng.chance(0.5) { copy rows } else { rows.map(_ => rng.below(spellings.size)) }
+  for (keyword, ending) in [("chapter", ": a"), ("question", ""), ("proposal", ":")] {
+    var gaps: List<Text> = ["\u{a0}", "\u{2009}\u{3000}"]
+    if keyword != "chapter" { gaps += [" ", "  ", "\t"] }
+    first = typed(rows, gaps, edit rng)
+    second = typed(others, gaps, edit rng)
+    text = "{sample}{keyword} {first}{ending}\n{keyword} {second}{ending}"
+    if rows == others {
+      expect parse(text) fails :at_line(6, _) and complaint(text).contains("already")
+    } else {
+      expect parse(text) succeeds
+    }
+  }
+}
+
 test "a random file is read as it was meant" (seed: Int) {
   var rng = random.new(seed)
   meant = random_sample(edit rng)
