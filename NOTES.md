@@ -30,12 +30,14 @@
 - A reported quorum has nobody to spare, apart from the chapter that reports it, so chapters may
   report different ones for one result.
 - A reported blocking set has every chapter that the node had heard accept, needed or not.
-- A chapter's name is one word, with no digit at its start and no `:`, `|` or `@`. Names are compared
-  exactly as they're written.
+- A chapter's name is one word, with no digit at its start and no `:`, `|` or `@`. It has to be
+  typed the same way wherever it's used.
+- Two chapters, two questions, or two proposals under one question can't have names that differ only
+  in spacing, in invisible characters or in how an accent was typed. Case and accents do count.
+- A proposal can't be called `-`, which is what's printed for no vote.
 - Lines end with LF or CR LF. Apart from tabs, a control character, a line separator or a mark that
   changes the text's direction is a mistake, even in a comment.
 - A chapter that needs nobody else lists itself as a slice. An empty slice is a mistake.
-- A chapter may abstain, and a proposal may have no voters. Voting twice on a question is a mistake,
-  and so is repeating a question's title.
+- A chapter may abstain, and a proposal may have no voters. Voting twice on a question is a mistake.
 - A file with no questions just has its trust checked.
 - A rejection is printed on standard output, as other results are.

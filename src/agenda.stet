@@ -1,7 +1,11 @@
 // Reads the council's file. README.md describes the format.
 import ./group { Chapter, Group, all_groups, max_chapters }
+import ./name_set { NameSet, reading }
 import ./node { Votes }
 import ./trust { Trust }
+
+// What the report shows for a chapter that cast no vote.
+pub const no_vote = "-"
 
 pub data Agenda {
   names: List<Text>,  // Each chapter's name, in the file's order.
@@ -28,6 +32,7 @@ pub type Problem =
   | repeated_question
   | no_question
   | bad_proposal
+  | reserved_proposal
   | repeated_proposal(Text)
   | second_vote(Text)
 
@@ -54,6 +59,7 @@ fn Problem.message(self) -> Text {
     :repeated_question => "there's already a question with this title"
     :no_question => "a proposal has to come after its question"
     :bad_proposal => "expected a proposal, a colon, a space and then its voters"
+    :reserved_proposal => "a proposal can't be called {no_vote}, which stands for no vote"
     :repeated_proposal(name) => "{name} is already proposed for this question"
     :second_vote(name) => "{name} has already voted on this question"
   }
@@ -61,19 +67,20 @@ fn Problem.message(self) -> Text {
 
 pub fn parse(text: Str) -> Agenda fails Error {
   // The names are read first, since a slice may name a chapter that comes later.
-  var names = List<Text>()
+  var names = List<Text>(), taken = NameSet()
   for_each_entry(text, (keyword, rest) => {
-    if keyword == "chapter" { add_name(edit names, cut_chapter(rest).0) }
+    if keyword == "chapter" { add_name(edit names, edit taken, cut_chapter(rest).0) }
   })
 
   var agenda = Agenda { names, trust: Trust.empty() }
-  var proposed = Set<Text>()  // Under the latest question.
+  var asked = NameSet()
+  var proposed = NameSet()  // Under the latest question.
   for_each_entry(text, (keyword, rest) => {
     match keyword {
       "chapter" => agenda.add_slices(rest)
       "question" => {
-        agenda.add_question(rest)
-        proposed = Set()
+        agenda.add_question(rest, edit asked)
+        proposed = NameSet()
       }
       "proposal" => agenda.add_proposal(rest, edit proposed)
       else => fail Problem.unknown_keyword
@@ -117,12 +124,12 @@ fn cut_proposal(entry: Str) -> (Str, Str) {
   (name.trim(), voters)
 }
 
-fn add_name(edit names: List<Text>, name: Str) {
+fn add_name(edit names: List<Text>, edit taken: NameSet, name: Str) {
   if name[0].is_digit() or name.has(' ') or name.has(':') or name.has('|') or name.has('@') {
     fail Problem.bad_name(name)
   }
 
-  if names.has(name) { fail Problem.repeated_chapter(name) }
+  if not taken.add(name) { fail Problem.repeated_chapter(name) }
   if names.size == max_chapters { fail Problem.too_many_chapters }
   names.push(name)
 }
@@ -153,19 +160,20 @@ fn Agenda.read_alternative(self, words: [Str]) -> List<Group> {
   all_groups().filter(peers => pool.includes(peers) and peers.members().size == needed)
 }
 
-fn Agenda.add_question(edit self, title: Str) {
+fn Agenda.add_question(edit self, title: Str, edit asked: NameSet) {
   if title.is_empty() { fail Problem.no_title }
 
   // Asking twice would be a way to have both of two contradictory answers confirmed.
-  if @questions.has(title) { fail Problem.repeated_question }
+  if not asked.add(title) { fail Problem.repeated_question }
   @questions[title] = Question {}
 }
 
-fn Agenda.add_proposal(edit self, entry: Str, edit proposed: Set<Text>) {
+fn Agenda.add_proposal(edit self, entry: Str, edit proposed: NameSet) {
   (name, listed) = cut_proposal(entry)
   voters = @read_group(listed.words().list())
   if @questions.is_empty() { fail Problem.no_question }
   edit question = @questions.value_at(@questions.size - 1)
+  if reading(name) == no_vote { fail Problem.reserved_proposal }
   if not proposed.add(name) { fail Problem.repeated_proposal(name) }
   for voter in voters.members() {
     if question.votes[voter] is not none { fail Problem.second_vote(@names[voter]) }

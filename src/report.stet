@@ -1,6 +1,6 @@
 // Puts results into words.
 import unicode
-import ./agenda { Agenda, Question }
+import ./agenda { Agenda, Question, no_vote }
 import ./council { Split }
 import ./group { Chapter, Group }
 import ./history { Action }
@@ -25,7 +25,7 @@ pub fn results(agenda: Agenda, title: Str, question: Question, run: Run) -> Text
   var rows: List<List<Text>> = [["Chapter", "Vote", "Result"]]
   for id, name in agenda.names {
     vote = run.federation.nodes[id].stance().vote.map(proposal => question.proposals[proposal])
-    rows.push([name, vote else "-", result_at(agenda, question, run, id)])
+    rows.push([name, vote else no_vote, result_at(agenda, question, run, id)])
   }
 
   """

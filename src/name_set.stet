@@ -1,0 +1,21 @@
+// Tells whether a reader of the report could take a name for an earlier one.
+import unicode
+
+pub type NameSet { readings: Set<Text> = Set() }
+
+pub fn NameSet.new() -> NameSet { NameSet {} }
+
+// Returns false if the set already has a name that reads the same.
+pub fn NameSet.add(edit self, name: Str) -> Bool { @readings.add(reading(name)) }
+
+// Leaves out what a reader doesn't see: invisible characters, the kind and number of spaces, and
+// how an accent was typed. Unlike unicode.name_key it keeps case, since FIXME and fixme are rival
+// tags.
+pub fn reading(name: Str) -> Text {
+  var visible = ""
+  for c in name.chars {
+    if not unicode.is_default_ignorable(c) { visible.push_char(c) }
+  }
+
+  unicode.nfc(unicode.words(visible).join(" "))
+}
