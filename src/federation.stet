@@ -214,9 +214,10 @@ pub fn Federation.try_confirm(edit self, id: Chapter) -> Confirmation? {
 
 pub fn Federation.send(edit self, from: Chapter, to: Chapter, due: Int) {
   // The packet says all that the sender has to say.
-  claim @in_flight.size == old @in_flight.size + 1
-    and @in_flight.last() is some(packet)
+  claim @in_flight.last() is some(packet)
+    and @in_flight == old @in_flight + [packet]
     and packet.to == to
+    and packet.due == due
     and packet.message.from == from
     and packet.message.slices == @council.trust.slices[from]
     and packet.message.stance == @nodes[from].stance()

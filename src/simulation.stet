@@ -36,6 +36,9 @@ pub type Run {
   rng: random.Rng,
 }
   claim @history.trust == @federation.council.trust
+  claim every id: Chapter {
+    @chapters.has(id) == not @federation.council.trust.slices[id].is_empty()
+  }
   // The history has all that the nodes did, and nothing that they didn't.
   claim every id: Chapter { is_recorded(@history.events, id, @federation.nodes[id]) }
   claim every event in @history.events { is_timely(@federation.council.trust, @faults, event) }
@@ -98,6 +101,12 @@ spec fn has_a_quorums_votes(trust: Trust, votes: Votes, proposal: Proposal) -> B
 
 spec fn have_same_votes(one: Federation, other: Federation) -> Bool {
   every id: Chapter { one.nodes[id].stance().vote == other.nodes[id].stance().vote }
+}
+
+spec fn is_on_its_way(federation: Federation, from: Chapter, to: Chapter, tick: Int) -> Bool {
+  any packet in federation.in_flight {
+    packet.message.from == from and packet.to == to and tick < packet.due <= tick + max_delay
+  }
 }
 
 // There's no deadline: a run goes on until no message could tell any node anything new.
@@ -246,7 +255,25 @@ fn Run.broadcast(edit self, from: Chapter) {
   proved require is_up(@federation.council.trust, @faults, from, @tick)
   claim identical(@federation.nodes, old @federation.nodes)
 
-  for to in @chapters.filter(id => id != from) {
+  // Each message that's counted as sent is either counted as lost, or on its way.
+  claim @sent - @lost - @federation.in_flight.size
+    == old @sent - old @lost - old @federation.in_flight.size
+
+  // With no loss, a message is on its way to each of the council's other chapters.
+  claim if @faults.loss == 0 {
+    every to: Chapter {
+      if to != from and not @federation.council.trust.slices[to].is_empty() {
+        is_on_its_way(@federation, from, to, @tick)
+      }
+    }
+  }
+
+  peers = @chapters.filter(id => id != from)
+  for at, to in peers {
+    invariant if @faults.loss == 0 {
+      every earlier in peers[..at] { is_on_its_way(@federation, from, earlier, @tick) }
+    }
+
     @sent += 1
     if @rng.below(100) < @faults.loss {
       @lost += 1
