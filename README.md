@@ -106,8 +106,8 @@ The compiler also checks that the program reads no clock and no random numbers b
   those are put into words.
 - They don't say that a run ends, or that it can't panic. Indexes and sums that the compiler can't
   prove safe are checked at run time.
-- That votes get through, and that a crash is to blame, rest on each chapter having a slice and on
-  slices naming only the council's chapters. The file's reader sees to that, and it's only tested.
+- To the proofs, the council is the chapters that have slices. That slices name no others is checked
+  on every run. That the file's reader gives each chapter its slices is only tested.
 - They take it that nodes follow the rules until they crash. Nodes that lie aren't simulated.
 
 ## What's only tested

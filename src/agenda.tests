@@ -164,7 +164,7 @@ test "a random file is read as it was meant" (seed: Int) {
   agenda = parse(meant.text)
   expect agenda.names == meant.names
 
-  // This includes that each chapter has a slice and names only chapters, as progress.stet needs.
+  // This includes that each chapter has a slice and names only chapters, as the proofs need.
   expect agenda.trust.slices.map(own => Set.of(own))
     == trust_from_model(meant.slices).slices.map(own => Set.of(own))
 

@@ -6,6 +6,7 @@ import ./trust { Trust, has_nobody_to_spare, intersect, is_quorum, is_subset }
 pub type Council { pub readonly trust: Trust }
   // Any two quorums share a chapter.
   claim quorums_intersect(@trust)
+  claim @trust.is_complete()
 
 // Two quorums that share no chapter, and so could ratify contradictory proposals.
 pub data Split { first: Group, second: Group }
@@ -19,6 +20,8 @@ pub spec fn quorums_intersect(trust: Trust) -> Bool {
 }
 
 pub fn Council.new(trust: Trust) -> Council fails Split {
+  require trust.is_complete()  // The file's reader sees to this.
+
   // A setup is rejected exactly when it has two disjoint quorums, and the failure holds two.
   claim fails == not quorums_intersect(trust)
   claim if fails split {

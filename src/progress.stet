@@ -1,5 +1,6 @@
 // The proof that votes get through: if nobody crashes, every chapter confirms what a quorum voted
 // for. There's no code here.
+import ./council { Council }
 import ./federation {
   Federation, all_voted, have_all_accepted, confirmations_are_backed, is_at_rest, won_a_quorum,
 }
@@ -7,12 +8,9 @@ import ./group { Chapter, Group, group_where }
 import ./node { Proposal, all_accepted, is_idle, may_accept, may_confirm }
 import ./trust { Trust, intersect, is_blocking_set, is_quorum, is_subset }
 
-// The group is the whole council, and no slice names anyone outside it.
+// The group is the whole council.
 pub spec fn is_everyone(trust: Trust, group: Group) -> Bool {
-  every id: Chapter {
-    group.has(id) == (trust.slices[id].size > 0)
-      and every slice in trust.slices[id] { is_subset(slice, group) }
-  }
+  every id: Chapter { group.has(id) == (trust.slices[id].size > 0) }
 }
 
 pub spec fn have_confirmed(federation: Federation, group: Group, proposal: Proposal) -> Bool {
@@ -38,13 +36,21 @@ pub proof fn winner_is_confirmed(federation: Federation, everyone: Group, propos
   }
 
   prove every id: Chapter {
-    if everyone.has(id) { is_subset(trust.slices[id][0], everyone) }
-  }
-
-  prove every id: Chapter {
     if everyone.has(id) { federation.nodes[id].confirmation?.proposal == proposal }
   } by {
+    everyone_is_a_quorum(federation.council, everyone, id)
     accepting_quorum_confirms(federation, everyone, everyone, id, proposal)
+  }
+}
+
+pub proof fn everyone_is_a_quorum(council: Council, group: Group, member: Chapter) {
+  claim if is_everyone(council.trust, group) and group.has(member) {
+    is_quorum(council.trust, group)
+  }
+
+  if not is_everyone(council.trust, group) { return }
+  prove every id: Chapter {
+    if group.has(id) { is_subset(council.trust.slices[id][0], group) }
   }
 }
 

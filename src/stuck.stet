@@ -3,7 +3,8 @@ import ./federation { Federation, is_at_rest, won_a_quorum }
 import ./group { Chapter, Group, group_where, max_chapters }
 import ./node { Proposal }
 import ./progress {
-  accepting_quorum_confirms, is_everyone, only_the_winner_is_accepted, winner_is_confirmed,
+  accepting_quorum_confirms, everyone_is_a_quorum, is_everyone, only_the_winner_is_accepted,
+  winner_is_confirmed,
 }
 import ./trust { is_quorum, is_subset }
 
@@ -25,6 +26,11 @@ pub fn reason(federation: Federation, running: Group, id: Chapter) -> Reason {
     }
   }
 
+  // A chapter is only said to have lost its quorums if there's a crash to blame.
+  claim if result is :no_running_quorum and running.has(id) {
+    not is_everyone(federation.council.trust, running)
+  }
+
   // A stuck chapter is only said to be waiting if there's somebody to wait for, and a crash to
   // blame.
   claim if result is :waiting(holdouts)
@@ -33,6 +39,7 @@ pub fn reason(federation: Federation, running: Group, id: Chapter) -> Reason {
     not holdouts.is_empty() and not is_everyone(federation.council.trust, running)
   }
 
+  proof everyone_is_a_quorum(federation.council, running, id)
   quorum = federation.council.trust.find_quorum(running, around: Group {}.plus(id))
     else return :no_running_quorum
   if not has_winner(federation) { return :no_quorum_agrees }

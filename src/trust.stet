@@ -1,5 +1,5 @@
 // Slices, and the quorums and blocking sets that arise from them.
-import ./group { Chapter, Group, all_groups, max_chapters, subsets_come_first }
+import ./group { Chapter, Group, all_groups, group_where, max_chapters, subsets_come_first }
 
 // The slices of each chapter. A chapter that doesn't exist, or hasn't been heard from, has none,
 // and so it's in no quorum.
@@ -46,6 +46,20 @@ pub spec fn is_subset(part: Group, whole: Group) -> Bool {
 
 pub spec fn intersect(left: Group, right: Group) -> Bool {
   any chapter: Chapter { left.has(chapter) and right.has(chapter) }
+}
+
+// Every chapter that a slice names has slices of its own.
+pub fn Trust.is_complete(self) -> Bool {
+  claim result == every id: Chapter {
+    every slice in @slices[id] {
+      every peer: Chapter {
+        if slice.has(peer) { not @slices[peer].is_empty() }
+      }
+    }
+  }
+
+  chapters = group_where(id => not @slices[id].is_empty())
+  @slices.all(own => own.all(slice => chapters.includes(slice)))
 }
 
 pub fn Trust.has_quorum(self, group: Group) -> Bool {

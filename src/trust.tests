@@ -22,6 +22,11 @@ test "the quorum that's found has nobody to spare" {
   expect chain().find_quorum(Group.of([0, 1, 2])) is none
 }
 
+test "trust is incomplete if a slice names a chapter that has none" {
+  expect chain().is_complete()
+  expect not trust_of([[[1], [2]], [[0]]]).is_complete()
+}
+
 test "a blocking group has a member in every slice" {
   expect three_of_four().is_blocked_by(0, Group.of([1, 2]))
   expect not three_of_four().is_blocked_by(0, Group.of([1]))
