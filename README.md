@@ -53,7 +53,8 @@ Nodes keep repeating themselves, and a run ends only when no message could help.
 vote down, but only a crash or the lack of a quorum's votes leaves it stuck.
 
 The exit code is 0 after a vote, even a stuck one, 1 if the trust is rejected, 2 for a mistake in
-the file or the options, and 3 if the output couldn't be written.
+the file or the options, and 3 if the report couldn't be written. A closed pipe, as after `| head`,
+ends it quietly with 141.
 
 ## The file
 
@@ -93,6 +94,8 @@ For all slices and votes, and any order in which messages arrive or are lost and
   confirm.
 - A node learns what a message tells it. When it tries to accept or confirm, it overlooks no quorum
   or blocking set in what it has heard.
+- When a node sends and the loss is 0, each other chapter has a message on its way, due in 1 to 5
+  ticks. At any loss, each message that's counted as sent is counted as lost or put on its way.
 - When a run ends, no message that's on its way, or that a running chapter could send, would take
   any running chapter further.
 - When a run ends and nobody has crashed, every chapter has confirmed what a quorum voted for.
@@ -104,6 +107,8 @@ The compiler also checks that the program reads no clock and no random numbers b
 
 - They start from the slices, votes and crash ticks as they were read, and end at the results before
   those are put into words.
+- They know chapters and proposals by number, and cover one question at a time. Telling that a name
+  repeats an earlier one is only tested, and nothing compares the results of different questions.
 - They don't say that a run ends, or that it can't panic. Indexes and sums that the compiler can't
   prove safe are checked at run time.
 - To the proofs, the council is the chapters that have slices. That slices name no others is checked
@@ -113,10 +118,12 @@ The compiler also checks that the program reads no clock and no random numbers b
 ## What's only tested
 
 - Reading the file and the options. Random files, with thresholds, abstentions and several
-  questions, are compared with what they were meant to say.
+  questions, are compared with what they were meant to say. Slips on a proposal's line and names
+  that print alike are drawn at random too, and long files are timed.
 - Putting the results into words. For random councils and crashes, the printed trace is replayed
   against a separate model, and each row, stuck reason and count of confirmations has to match it.
+- That the trace has each crash and no step twice, and that a row shows a crash only if it happened.
 - That nodes keep sending, so that a run ends, up to the largest council at 99% loss.
-- The network's timing and its counts of messages, on a few fixed runs.
+- How often nodes send and how many messages are lost, on a few fixed runs.
 - That the same file, options and seed give the same output.
 - The exit codes.
