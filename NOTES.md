@@ -1,22 +1,7 @@
 # Notes
 
 ## Open questions
-- **Does a slice include the chapter that lists it?** SPEC.md calls a slice a set of peers. Here a
-  chapter is always in its own slices. The quorums are the same either way.
-- **Which proposals contradict each other?** SPEC.md doesn't say. Here proposals are grouped under
-  questions, and any two proposals under one question contradict each other. Questions are
-  independent, so if two with different titles list the same rival tags, each tag can win one. The
-  alternative is to refuse a proposal that's under two questions, which would rule out `yes` and
-  `no`. Titles that differ only by case, or by another alphabet's look-alike letter, differ.
-- **Does a crashed chapter come back?** Here it doesn't. What it sent before the crash may still
-  arrive, and what it had confirmed still counts.
-- **Is a stuck vote tried again?** Here it's only reported. There's no second ballot.
-- **Should a blocking set name only the chapters that mattered?** Here it has every chapter that the
-  node had heard accept, even one in none of its slices. It could be trimmed, as a quorum is.
-- **Should a crash that never happened be mentioned?** Here one that's due after a run has settled
-  doesn't happen in that run, and nothing says so.
-- **Does a stuck row need a quorum?** Here one that reads "accepted …, then stuck" names no group for
-  the acceptance, and a crashed chapter's row leaves its acceptance out. Only `--trace` has them.
+None.
 
 ## Rules that must always hold
 1. A trust setup with two disjoint quorums is rejected, and the two groups shown really are
@@ -29,15 +14,32 @@
 6. A vote is only called stuck when no further message could help. If nobody crashes and a quorum
    votes for a proposal, every chapter confirms it.
 7. The same file, options and seed give the same output.
+8. Every blocking set that's shown has a member in each of the chapter's slices, has only chapters
+   that had already accepted the proposal, and has nobody to spare.
+9. Under each question, each crash that was asked for shows exactly once outside the trace: in its
+   chapter's row, or as too late.
 
 ## Other rules
+- A chapter is in its own slices.
+- Only proposals under one question contradict each other, so two questions may list the same
+  proposal. Titles that differ by case, or by a look-alike letter, are different questions.
 - Each question is a run of its own, from tick 0, with the same loss and crashes.
+- There's no second ballot. A stuck vote is only reported.
+- A crash is for good. What the chapter sent before it may still arrive, and what it had confirmed
+  still counts.
+- A crash that's due after a question has settled gets a line that says it came too late. Those lines
+  follow the question's summary, before any trace, in the file's order of chapters. A crash at the
+  very tick of settling did happen.
 - A chapter with a crash in each of its quorums is given that reason, even if the vote also tied.
 - Every node sends to every other when it votes or accepts, and again every 5 ticks. Peers learn its
   slices from those messages.
 - The count of lost messages leaves out those that reached a crashed chapter.
 - A reported quorum has nobody to spare, apart from the chapter that reports it, so chapters may
   report different ones for one result.
+- A blocking set starts as the chapters that the node had heard accept. From the last in the file to
+  the first, each is left out if the rest still have a member in every one of the node's slices.
+- The row of a chapter that accepted, and then was stuck or crashed with nothing confirmed, gives the
+  acceptance in the trace's words, with the trace's group.
 - A chapter's name is one word, with no digit at its start and no `:`, `|` or `@`. It has to be
   typed the same way wherever it's used.
 - Two chapters, two questions, or two proposals under one question can't have names that differ only
