@@ -41,6 +41,16 @@ test "a mistake in the chapters is reported with its line" {
   expect parse("chapter a\u{1b}: a") fails :at_line(1, :unprintable)
 }
 
+test "a mistyped chapter line is blamed, and not an earlier line that names the chapter" {
+  text = """
+    # Each goes along with the other two.
+    chapter alps: baltic coast
+    chapter baltic: alps coast
+    {each("chaper coast:", "Chapter coast:", "coast:")} alps baltic
+    """
+  expect complaint(text) == "line 4: expected 'chapter', 'question' or 'proposal'"
+}
+
 test "a comment can't hide a chapter behind a lone carriage return" {
   expect complaint("chapter a: a\n# New this year\rchapter b: b")
     == "line 2: there's a character that can't be printed"
