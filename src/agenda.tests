@@ -188,6 +188,45 @@ test "a random file is read as it was meant" (seed: Int) {
   }
 }
 
+// A random file's lines, with the chapters moved anywhere, so that a proposal may come before its
+// voters as a slice may before its peers.
+fn mixed_lines(edit rng: random.Rng) -> List<Text> {
+  meant = random_sample(edit rng)
+  written = meant.text.lines()
+  var lines: List<Text> = written[meant.names.size..].map(line => "{line}")
+  for line in written[..meant.names.size] { lines.insert(rng.between(0, lines.size), line) }
+  lines
+}
+
+test "a line with a mistyped first word is blamed, wherever it is and whoever names it" (
+  seed: Int,
+) {
+  var rng = random.new(seed)
+  lines = mixed_lines(edit rng)
+  expect parse(lines.join("\n")) succeeds
+  for at, line in lines {
+    (word, some(rest)) = line.cut(' ') else panic("only one word: {line}")
+    slip = rng.choice(["{word[1..]} ", "{word.upper_ascii()} ", "{word}: ", "{word}", ""])
+      else panic("no slips")
+    var damaged = copy lines
+    damaged[at] = "{slip}{rest}"
+    expect parse(damaged.join("\n")) fails :at_line(number, :unknown_keyword) and number == at + 1
+  }
+}
+
+test "the first unknown word is blamed before a chapter that really is unknown" (seed: Int) {
+  var rng = random.new(seed)
+  var lines = mixed_lines(edit rng)
+  at = rng.below(lines.size)
+  lines[at] += if lines[at].starts_with("question") { "\nproposal z: nobody" } else { " nobody" }
+  expect parse(lines.join("\n")) fails :at_line(_, :unknown_chapter("nobody"))
+
+  for _ in 0..rng.between(1, 3) { lines.insert(rng.between(0, lines.size), "note") }
+  text = lines.join("\n")
+  expect parse(text) fails :at_line(number, :unknown_keyword)
+    and text.lines().find("note") == number - 1
+}
+
 // These chapters are named like the parts of the tags, so that a line that's cut in the wrong place
 // would still make sense.
 const regions: List<Text> = ["de", "fr", "left"]
