@@ -47,6 +47,7 @@ None.
 - A proposal can't be called `-`, which is what's printed for no vote.
 - Lines end with LF or CR LF. Apart from tabs, a control character, a line separator or a mark that
   changes the text's direction is a mistake, even in a comment.
+- A line that begins with an unknown word is blamed before any unknown chapter is.
 - A chapter that needs nobody else lists itself as a slice. An empty slice is a mistake.
 - A chapter may abstain, and a proposal may have no voters. Voting twice on a question is a mistake.
 - A file with no questions just has its trust checked.

@@ -15,6 +15,9 @@ pub data Agenda {
 
 pub data Question { proposals: List<Text> = [], votes: Votes = [none; max_chapters] }
 
+// The first word of a line.
+type Keyword = chapter | question | proposal
+
 pub type Error = no_chapters | at_line(Int, Problem)
 
 pub type Problem =
@@ -68,24 +71,30 @@ fn Problem.message(self) -> Text {
 pub fn parse(text: Str) -> Agenda fails Error {
   // The names are read first, since a slice may name a chapter that comes later.
   var names = List<Text>(), taken = NameSet()
-  for_each_entry(text, (keyword, rest) => {
-    if keyword == "chapter" { add_name(edit names, edit taken, cut_chapter(rest).0) }
+  for_each_entry(text, (word, rest) => {
+    if Keyword.from_name(word) == :chapter { add_name(edit names, edit taken, cut_chapter(rest).0) }
   })
 
   var agenda = Agenda { names, trust: Trust.empty() }
   var asked = NameSet()
   var proposed = NameSet()  // Under the latest question.
-  for_each_entry(text, (keyword, rest) => {
-    match keyword {
-      "chapter" => agenda.add_slices(rest)
-      "question" => {
+  for_each_entry(text, (word, rest) => {
+    match known_keyword(word) {
+      :chapter => agenda.add_slices(rest)
+      :question => {
         agenda.add_question(rest, edit asked)
         proposed = NameSet()
       }
-      "proposal" => agenda.add_proposal(rest, edit proposed)
-      else => fail Problem.unknown_keyword
+      :proposal => agenda.add_proposal(rest, edit proposed)
     }
-  })
+  }) catch e {
+    // The chapter may be on a later line whose first word was mistyped, so that's blamed first.
+    if e is :at_line(_, :unknown_chapter(_)) {
+      for_each_entry(text, (word, _) => { _ = known_keyword(word) })
+    }
+
+    fail e
+  }
 
   if agenda.names.is_empty() { fail Error.no_chapters }
   agenda
@@ -104,6 +113,8 @@ fn for_each_entry(text: Str, handle: fn(Str, Str) fails Problem) fails Error {
     handle(keyword, (rest else "").trim()) catch problem { fail Error.at_line(index + 1, problem) }
   }
 }
+
+fn known_keyword(word: Str) -> Keyword { Keyword.from_name(word) else fail Problem.unknown_keyword }
 
 // Cuts a chapter's name from its slices.
 fn cut_chapter(entry: Str) -> (Str, Str) {

@@ -51,6 +51,10 @@ test "a mistyped chapter line is blamed, and not an earlier line that names the 
   expect complaint(text) == "line 4: expected 'chapter', 'question' or 'proposal'"
 }
 
+test "an unknown word doesn't hide an earlier mistake that it can't have caused" {
+  expect complaint("chapter a: a a\nchaper b: a") == "line 1: a is listed twice"
+}
+
 test "a comment can't hide a chapter behind a lone carriage return" {
   expect complaint("chapter a: a\n# New this year\rchapter b: b")
     == "line 2: there's a character that can't be printed"
