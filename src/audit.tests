@@ -76,6 +76,7 @@ fn Replay.follow(edit self, line: Str) {
     ["accepted", proposal, "by", "blocking", "set"] => {
       group = group_in(@sample, event)
       expect model.blocks(@sample.slices, id, group)
+      expect model.trimmed_blockers(@sample.slices, id, group) == group
       expect group.all(member => @acceptors(proposal).has(member))
       @accept(id, proposal)
     }

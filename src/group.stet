@@ -46,6 +46,12 @@ pub fn Group.plus(self, chapter: Chapter) -> Group {
   Group { bits: @bits | (1 << chapter) }
 }
 
+pub fn Group.minus(self, chapter: Chapter) -> Group {
+  claim every other: Chapter { result.has(other) == (other != chapter and @has(other)) }
+
+  Group { bits: @bits & ~(1 << chapter) }
+}
+
 pub fn Group.complement(self) -> Group {
   claim every chapter: Chapter { result.has(chapter) == not @has(chapter) }
 
@@ -85,6 +91,7 @@ pub fn Group.members(self) -> List<Chapter> {
 
 expect Group.of([9, 0, 4, 4]).members() == [0, 4, 9]
 expect Group.of([]).is_empty()
+expect Group.of([0, 4, 9]).minus(4).minus(5) == Group.of([0, 9])
 
 test "groups act as sets do" (left: List<Chapter>, right: List<Chapter>) {
   expect Group.of(left).members() == Set.of(left).keys().sorted()

@@ -51,6 +51,18 @@ pub fn blocks(slices: Slices, id: Int, group: [Int]) -> Bool {
   slices[id].all(peers => peers.any(peer => group.has(peer)))
 }
 
+// Goes through the group from its last member to its first, and leaves out each one without which
+// the rest still block the chapter.
+pub fn trimmed_blockers(slices: Slices, id: Int, group: [Int]) -> List<Int> {
+  var kept = copy group
+  for leaver in group.sorted().reversed() {
+    rest = kept.filter(peer => peer != leaver)
+    if blocks(slices, id, rest) { kept = rest }
+  }
+
+  kept
+}
+
 // Tries each way to put the chapters in two rooms.
 pub fn has_disjoint_quorums(slices: Slices) -> Bool {
   for rooms in 0..1 << slices.size {

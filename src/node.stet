@@ -203,9 +203,8 @@ fn View.accept_by_blocking(self, id: Chapter) -> Acceptance? {
 
   for stance in @stances {
     proposal = stance.accepted else continue
-    acceptors = @acceptors_of(proposal)
-    if @trust.is_blocked_by(id, acceptors) {
-      return Acceptance { proposal, grounds: :blocking(acceptors) }
+    if @trust.find_blocking_set(id, @acceptors_of(proposal)) is some(group) {
+      return Acceptance { proposal, grounds: :blocking(group) }
     }
   }
 

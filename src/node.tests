@@ -1,4 +1,6 @@
-import ./helpers { three_of_four }
+import random
+import ./helpers { three_of_four, trust_from_model }
+import ./model
 
 const sett: Proposal = 0
 const cobblestone: Proposal = 1
@@ -37,6 +39,27 @@ test "a node comes round when a blocking group accepts, but not when it only vot
 
   node.hear_from(2, Stance { vote: sett, accepted: sett })
   expect node.try_accept() == Acceptance { proposal: sett, grounds: :blocking(Group.of([1, 2])) }
+}
+
+test "a blocking set is those that were heard to accept, trimmed from last to first" (seed: Int) {
+  var rng = random.new(seed)
+  slices = model.random_slices(edit rng)
+  trust = trust_from_model(slices)
+  for id in model.everyone(slices) {
+    var node = Node(id, trust.slices[id]), heard = List<Int>()
+    for from in model.everyone(slices).filter(peer => peer != id) {
+      stance = if rng.chance(0.75) { Stance { accepted: sett } } else { Stance { vote: sett } }
+      if stance.accepted == sett { heard.push(from) }
+      node.hear(Message { from, slices: trust.slices[from], stance })
+    }
+
+    if model.blocks(slices, id, heard) {
+      group = Group.of(model.trimmed_blockers(slices, id, heard).map(peer => Chapter(peer)))
+      expect node.try_accept() == Acceptance { proposal: sett, grounds: :blocking(group) }
+    } else {
+      expect node.try_accept() is none
+    }
+  }
 }
 
 test "the node's own slice isn't enough if a peer in it needs someone else" {

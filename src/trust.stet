@@ -107,3 +107,16 @@ pub fn Trust.is_blocked_by(self, chapter: Chapter, group: Group) -> Bool {
 
   not @slices[chapter].is_empty() and @slices[chapter].all(slice => slice.overlaps(group))
 }
+
+// Finds a blocking set that's made only of chapters from `within`. It leaves out each one that the
+// rest can do without, from the last in the file to the first.
+pub fn Trust.find_blocking_set(self, chapter: Chapter, within: Group) -> Group? {
+  if not @is_blocked_by(chapter, within) { return none }
+  var group = within
+  for member in reverse 0..max_chapters {
+    rest = group.minus(member)
+    if @is_blocked_by(chapter, rest) { group = rest }
+  }
+
+  group
+}
