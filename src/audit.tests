@@ -39,7 +39,8 @@ pub fn expect_true_report(sample: Sample, crash_ticks: [Int?], output: Str) {
 data Standing {
   vote: Text? = none,
   accepted: Text? = none,
-  confirmation: Text? = none,  // The whole of the event's wording.
+  acceptance: Text? = none,    // The whole of the event's wording.
+  confirmation: Text? = none,  // Likewise.
   crashed_at: Int? = none,
 }
 
@@ -71,14 +72,14 @@ fn Replay.follow(edit self, line: Str) {
     }
     ["accepted", proposal, "by", "quorum"] => {
       @expect_own_quorum(id, group_in(@sample, event), @backers(proposal))
-      @accept(id, proposal)
+      @accept(id, proposal, event)
     }
     ["accepted", proposal, "by", "blocking", "set"] => {
       group = group_in(@sample, event)
       expect model.blocks(@sample.slices, id, group)
       expect model.trimmed_blockers(@sample.slices, id, group) == group
       expect group.all(member => @acceptors(proposal).has(member))
-      @accept(id, proposal)
+      @accept(id, proposal, event)
     }
     ["confirmed", proposal, "by", "quorum"] => {
       @expect_own_quorum(id, group_in(@sample, event), @acceptors(proposal))
@@ -94,9 +95,10 @@ fn Replay.expect_own_quorum(self, id: Int, quorum: [Int], supporters: [Int]) {
   expect quorum.all(member => supporters.has(member))
 }
 
-fn Replay.accept(edit self, id: Int, proposal: Str) {
+fn Replay.accept(edit self, id: Int, proposal: Str, event: Str) {
   expect @standings[id].accepted is none and @winner() == proposal
   @standings[id].accepted = proposal
+  @standings[id].acceptance = event
 }
 
 fn Replay.expect_results(self, lines: [Str]) {
@@ -108,11 +110,12 @@ fn Replay.expect_results(self, lines: [Str]) {
     [name, vote, outcome] = cells(lines[2 + id]) else panic("not a row: {lines[2 + id]}")
     expect name == @sample.names[id] and vote == (standing.vote else "-")
     expect standing.vote == if @is_down_by(id, 0) { none } else { @question.votes[id] }
-    expect outcome == match (standing.confirmation, standing.crashed_at, standing.accepted) {
+    expect outcome == match (standing.confirmation, standing.crashed_at, standing.acceptance) {
       (some(wording), none, _) => wording
       (some(wording), some(tick), _) => "{wording}, then crashed at tick {tick}"
-      (none, some(tick), _) => "crashed at tick {tick}"
-      (none, none, some(proposal)) => "accepted {proposal}, then stuck: {@why_stuck(id, outcome)}"
+      (none, some(tick), some(wording)) => "{wording}, then crashed at tick {tick}"
+      (none, some(tick), none) => "crashed at tick {tick}"
+      (none, none, some(wording)) => "{wording}, then stuck: {@why_stuck(id, outcome)}"
       (none, none, none) => "stuck: {@why_stuck(id, outcome)}"
     }
   }
@@ -127,7 +130,8 @@ fn Replay.why_stuck(self, id: Int, outcome: Str) -> Text {
   }
 
   winner = @winner() else return "no quorum voted the same way"
-  holdouts = group_in(@sample, outcome)
+  (_, some(reason)) = outcome.cut_text("stuck: ") else panic("not stuck: {outcome}")
+  holdouts = group_in(@sample, reason)
   expect @running().size < @sample.names.size
   expect holdouts.all(peer => @standings[peer].accepted is none)
 

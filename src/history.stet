@@ -66,6 +66,14 @@ pub fn History.new(trust: Trust) -> History {
   History { trust: proof_only(trust) }
 }
 
+pub fn History.acceptance_of(self, id: Chapter) -> Acceptance? {
+  for event in @events {
+    if event.chapter == id and event.action is :accepted(made) { return made }
+  }
+
+  none
+}
+
 pub fn History.record(edit self, tick: Int, chapter: Chapter, action: Action) {
   proved require is_justified(@trust, @events, chapter, action)
   claim @events == old @events + [Event { tick, chapter, action }] and @trust == old @trust

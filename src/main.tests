@@ -121,7 +121,7 @@ test "a bad crash is reported" with scenarios {
 test "a chapter whose quorums have all crashed is stuck, even if it has accepted" with scenarios {
   stdout = ratify(trio, "--crash b@1 --loss 0").stdout
   expect stdout.contains(
-    "a        y     accepted y, then stuck: each of its quorums has a crashed chapter\n"
+    "a        y     accepted y by quorum \{a, b}, then stuck: each of its quorums has a crashed chapter\n"
   )
   expect stdout.contains("a        x     stuck: each of its quorums has a crashed chapter\n")
 }
@@ -254,6 +254,44 @@ test "a blocking set keeps the chapters that come first in the file" with scenar
   expect ratify(council, "--loss 0 --trace") == CommandResult { stdout }
 }
 
+test "a stuck row names the blocking set behind its acceptance" with scenarios {
+  stdout = """
+    Trust is sound: 6 chapters, and no two quorums are disjoint.
+
+    Question: How are cobbled streets tagged?
+      Chapter  Vote                 Result
+      alps     surface=sett         confirmed surface=sett by quorum \{alps, baltic, delta}
+      baltic   surface=sett         confirmed surface=sett by quorum \{alps, baltic, delta}
+      coast    surface=sett         crashed at tick 2
+      delta    surface=cobblestone  confirmed surface=sett by quorum \{alps, baltic, delta}
+      fjords   surface=sett         confirmed surface=sett by quorum \{alps, baltic, delta, fjords}
+      isles    -                    accepted surface=sett by blocking set \{fjords}, then stuck: each of its quorums has a crashed chapter
+    4 of 6 confirmed surface=sett. Settled at tick 14, with 0 of 90 messages lost.
+
+    """
+  expect ratify(six_chapters + cobbles, "--loss 0 --crash coast@2") == CommandResult { stdout }
+}
+
+test "a crashed chapter's row shows its acceptance, as a stuck one's does" with scenarios {
+  council = """
+    chapter alps: baltic
+    chapter baltic: alps
+    question Fords
+    proposal ford=yes: alps baltic
+    """
+  stdout = """
+    Trust is sound: 2 chapters, and no two quorums are disjoint.
+
+    Question: Fords
+      Chapter  Vote      Result
+      alps     ford=yes  accepted ford=yes by quorum \{alps, baltic}, then stuck: each of its quorums has a crashed chapter
+      baltic   ford=yes  accepted ford=yes by quorum \{alps, baltic}, then crashed at tick 6
+    Nothing was confirmed. Settled at tick 6, with 3 of 5 messages lost.
+
+    """
+  expect ratify(council, "--loss 50 --seed 8 --crash baltic@6") == CommandResult { stdout }
+}
+
 // Runs a random council with random crashes, audits all that's printed, and returns it.
 fn audited_run(seed: Int, loss: Loss) -> Text {
   var rng = random.new(seed)
@@ -310,5 +348,11 @@ test "the audit meets every kind of line" with scenarios {
     "crashes keep",
   ] {
     expect printed.contains(wording)
+  }
+
+  for grounds in ["by quorum", "by blocking set"] {
+    rows = printed.lines().filter(line => line.contains("accepted") and line.contains(grounds))
+    expect rows.any(row => row.contains("}, then stuck"))
+    expect rows.any(row => row.contains("}, then crashed"))
   }
 }

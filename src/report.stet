@@ -4,7 +4,7 @@ import ./agenda { Agenda, Question, no_vote }
 import ./council { Split }
 import ./group { Chapter, Group }
 import ./history { Action }
-import ./node { Confirmation }
+import ./node { Acceptance, Confirmation }
 import ./simulation { Run }
 import ./stuck
 
@@ -54,37 +54,40 @@ pub fn timeline(agenda: Agenda, question: Question, run: Run) -> Text {
 fn described(agenda: Agenda, question: Question, action: Action) -> Text {
   match action {
     :voted(proposal) => "voted for {question.proposals[proposal]}"
-    :accepted(made) => {
-      grounds = match made.grounds {
-        :quorum(group) => "by quorum {braced(agenda, group)}"
-        :blocking(group) => "by blocking set {braced(agenda, group)}"
-      }
-
-      "accepted {question.proposals[made.proposal]} {grounds}"
-    }
+    :accepted(made) => accepted(agenda, question, made)
     :confirmed(made) => confirmed(agenda, question, made)
     :crashed => "crashed"
   }
 }
 
 fn result_at(agenda: Agenda, question: Question, run: Run, id: Chapter) -> Text {
-  match (run.federation.nodes[id].confirmation, run.crashed_at(id)) {
-    (some(held), none) => confirmed(agenda, question, held)
-    (some(held), some(tick)) => "{confirmed(agenda, question, held)}, then crashed at tick {tick}"
+  ending = match (run.federation.nodes[id].confirmation, run.crashed_at(id)) {
+    (some(held), none) => return confirmed(agenda, question, held)
+    (some(held), some(tick)) =>
+      return "{confirmed(agenda, question, held)}, then crashed at tick {tick}"
     (none, some(tick)) => "crashed at tick {tick}"
-    (none, none) => stuck_at(agenda, question, run, id)
+    (none, none) => "stuck: {why_stuck(agenda, run, id)}"
   }
+
+  made = run.history.acceptance_of(id) else return ending
+  "{accepted(agenda, question, made)}, then {ending}"
 }
 
-fn stuck_at(agenda: Agenda, question: Question, run: Run, id: Chapter) -> Text {
-  why = match stuck.reason(run.federation, run.running, id) {
+fn why_stuck(agenda: Agenda, run: Run, id: Chapter) -> Text {
+  match stuck.reason(run.federation, run.running, id) {
     :no_running_quorum => "each of its quorums has a crashed chapter"
     :no_quorum_agrees => "no quorum voted the same way"
     :waiting(holdouts) => "crashes keep {braced(agenda, holdouts)} from accepting"
   }
+}
 
-  proposal = run.federation.nodes[id].stance().accepted else return "stuck: {why}"
-  "accepted {question.proposals[proposal]}, then stuck: {why}"
+fn accepted(agenda: Agenda, question: Question, made: Acceptance) -> Text {
+  grounds = match made.grounds {
+    :quorum(group) => "by quorum {braced(agenda, group)}"
+    :blocking(group) => "by blocking set {braced(agenda, group)}"
+  }
+
+  "accepted {question.proposals[made.proposal]} {grounds}"
 }
 
 fn confirmed(agenda: Agenda, question: Question, held: Confirmation) -> Text {
