@@ -103,7 +103,6 @@ fn Replay.accept(edit self, id: Int, proposal: Str, event: Str) {
 
 fn Replay.expect_results(self, lines: [Str]) {
   count = @sample.names.size
-  expect lines.size == count + 3
   expect lines[0] == "Question: {@question.title}"
   expect cells(lines[1]) == ["Chapter", "Vote", "Result"]
   for id, standing in @standings {
@@ -121,6 +120,14 @@ fn Replay.expect_results(self, lines: [Str]) {
   }
 
   @expect_summary(lines[count + 2])
+  expect lines[count + 3..].map(line => "{line}") == @late_crashes()
+}
+
+// Each crash that was asked for and isn't in the trace, and so isn't in a row, has a line instead.
+fn Replay.late_crashes(self) -> List<Text> {
+  @running().filter_map(id => {
+    "The crash of {@sample.names[id]} at tick {try @crash_ticks[id]} came too late to happen."
+  })
 }
 
 // A chapter may be waiting for any of its quorums, so that reason takes its group from the row.

@@ -99,8 +99,10 @@ test "a crash is shown, and a confirmation from before it still counts" with sce
   expect late.contains("confirmed x by quorum \{a}, then crashed at tick 1\n")
 }
 
-test "a crash that's due after the vote has settled changes nothing" with scenarios {
-  expect ratify(trio, "--crash a@9223372036854775807") == ratify(trio)
+test "a crash that's due after the vote has settled only adds its line" with scenarios {
+  line = "The crash of a at tick 9223372036854775807 came too late to happen.\n"
+  stdout = ratify(trio).stdout.replace(" messages lost.\n", " messages lost.\n{line}")
+  expect ratify(trio, "--crash a@9223372036854775807") == CommandResult { stdout }
 }
 
 test "a message that reaches a crashed chapter isn't counted as lost" with scenarios {
@@ -292,6 +294,82 @@ test "a crashed chapter's row shows its acceptance, as a stuck one's does" with 
   expect ratify(council, "--loss 50 --seed 8 --crash baltic@6") == CommandResult { stdout }
 }
 
+const sidewalks = """
+  question Where are sidewalks mapped?
+  proposal footway=sidewalk: alps baltic fjords isles
+  proposal sidewalk:both=yes: coast delta
+
+  """
+
+test "a crash is late only if it's due after its own question settled" with scenarios {
+  stdout = """
+    Trust is sound: 6 chapters, and no two quorums are disjoint.
+
+    Question: How are cobbled streets tagged?
+      Chapter  Vote                 Result
+      alps     surface=sett         confirmed surface=sett by quorum \{alps, baltic, coast}
+      baltic   surface=sett         confirmed surface=sett by quorum \{alps, baltic, coast}
+      coast    surface=sett         confirmed surface=sett by quorum \{alps, baltic, coast}
+      delta    surface=cobblestone  confirmed surface=sett by quorum \{baltic, coast, delta}
+      fjords   surface=sett         confirmed surface=sett by quorum \{alps, baltic, delta, fjords}
+      isles    -                    confirmed surface=sett by quorum \{baltic, coast, delta, fjords, isles}, then crashed at tick 20
+    6 of 6 confirmed surface=sett. Settled at tick 20, with 26 of 165 messages lost.
+    The crash of alps at tick 21 came too late to happen.
+
+    Question: Where are sidewalks mapped?
+      Chapter  Vote               Result
+      alps     footway=sidewalk   stuck: no quorum voted the same way
+      baltic   footway=sidewalk   stuck: no quorum voted the same way
+      coast    sidewalk:both=yes  stuck: no quorum voted the same way
+      delta    sidewalk:both=yes  stuck: no quorum voted the same way
+      fjords   footway=sidewalk   stuck: no quorum voted the same way
+      isles    footway=sidewalk   stuck: no quorum voted the same way
+    Nothing was confirmed. Settled at tick 9, with 11 of 60 messages lost.
+    The crash of alps at tick 21 came too late to happen.
+    The crash of isles at tick 20 came too late to happen.
+
+    """
+  expect ratify(six_chapters + cobbles + sidewalks, "--crash isles@20 --crash alps@21")
+    == CommandResult { stdout }
+}
+
+test "a late crash is mentioned before the trace" with scenarios {
+  council = """
+    chapter alps: baltic
+    chapter baltic: alps
+    question Fords
+    proposal ford=yes: alps baltic
+    """
+  stdout = """
+    Trust is sound: 2 chapters, and no two quorums are disjoint.
+
+    Question: Fords
+      Chapter  Vote      Result
+      alps     ford=yes  confirmed ford=yes by quorum \{alps, baltic}
+      baltic   ford=yes  confirmed ford=yes by quorum \{alps, baltic}
+    2 of 2 confirmed ford=yes. Settled at tick 10, with 1 of 8 messages lost.
+    The crash of baltic at tick 500 came too late to happen.
+
+      Tick  Chapter  Event
+         0  alps     voted for ford=yes
+         0  baltic   voted for ford=yes
+         2  alps     accepted ford=yes by quorum \{alps, baltic}
+         3  baltic   accepted ford=yes by quorum \{alps, baltic}
+         3  baltic   confirmed ford=yes by quorum \{alps, baltic}
+        10  alps     confirmed ford=yes by quorum \{alps, baltic}
+
+    """
+  expect ratify(council, "--crash baltic@500 --trace") == CommandResult { stdout }
+}
+
+test "with no vote, no crash is called late" with scenarios {
+  expect ratify(six_chapters, "--crash coast@25")
+    == CommandResult { stdout: "Trust is sound: 6 chapters, and no two quorums are disjoint.\n" }
+
+  split = "chapter a: a\nchapter b: b\nquestion Q\nproposal x: a"
+  expect ratify(split, "--crash a@25") == ratify(split)
+}
+
 // Runs a random council with random crashes, audits all that's printed, and returns it.
 fn audited_run(seed: Int, loss: Loss) -> Text {
   var rng = random.new(seed)
@@ -346,6 +424,7 @@ test "the audit meets every kind of line" with scenarios {
     "each of its quorums has a crashed chapter",
     "no quorum voted the same way",
     "crashes keep",
+    "came too late to happen",
   ] {
     expect printed.contains(wording)
   }

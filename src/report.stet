@@ -33,7 +33,7 @@ pub fn results(agenda: Agenda, title: Str, question: Question, run: Run) -> Text
     Question: {title}
     {indented(unicode.format_table(rows, []))}
     {summary(agenda, question, run)} Settled at tick {run.tick}, with {run.lost} of {run.sent} messages lost.
-
+    {late_crashes(agenda, run)}
     """
 }
 
@@ -99,6 +99,16 @@ fn summary(agenda: Agenda, question: Question, run: Run) -> Text {
   confirmations = run.federation.nodes.filter_map(node => node.confirmation)
   first = confirmations.first() else return "Nothing was confirmed."
   "{confirmations.size} of {agenda.names.size} confirmed {question.proposals[first.proposal]}."
+}
+
+fn late_crashes(agenda: Agenda, run: Run) -> Text {
+  var lines = ""
+  for id, name in agenda.names {
+    tick = run.late_crash_at(id) else continue
+    lines.add("The crash of {name} at tick {tick} came too late to happen.\n")
+  }
+
+  lines
 }
 
 fn indented(text: Str) -> Text { text.lines().map(line => "  {line}").join("\n") }

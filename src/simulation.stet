@@ -162,6 +162,11 @@ pub fn Run.crashed_at(self, id: Chapter) -> Int? {
   if @running.has(id) { none } else { @faults.crash_ticks[id] }
 }
 
+// The tick of a crash that was asked for, but was due after the run settled.
+pub fn Run.late_crash_at(self, id: Chapter) -> Int? {
+  if @running.has(id) { @faults.crash_ticks[id] } else { none }
+}
+
 fn Run.crash_due(edit self) {
   claim identical(@federation, old @federation)
   claim every id: Chapter {
