@@ -12,7 +12,7 @@ import ./node {
   grows_to, is_idle, may_accept, may_confirm,
 }
 import ./trust {
-  Trust, has_nobody_to_spare, is_blocking_set, is_least_quorum_for, is_quorum, is_subset,
+  Trust, has_nobody_to_spare, is_least_blocking_set, is_least_quorum_for, is_quorum, is_subset,
 }
 
 pub data Packet { to: Chapter, due: Int, message: Message }
@@ -124,7 +124,7 @@ pub spec fn has_real_grounds(
         stance = federation.nodes[member].stance()
         if group.has(member) { stance.vote == proposal or stance.accepted == proposal }
       }
-    :blocking(group) => is_blocking_set(federation.council.trust, id, group)
+    :blocking(group) => is_least_blocking_set(federation.council.trust, id, group)
       and have_all_accepted(federation.nodes, group, proposal)
   }
 }

@@ -2,7 +2,7 @@
 // justified.
 import ./group { Chapter, Group }
 import ./node { Acceptance, Confirmation, Proposal }
-import ./trust { Trust, is_blocking_set, is_least_quorum_for }
+import ./trust { Trust, is_least_blocking_set, is_least_quorum_for }
 
 pub data Event { tick: Int, chapter: Chapter, action: Action }
 pub type Action = voted(Proposal) | accepted(Acceptance) | confirmed(Confirmation) | crashed
@@ -28,7 +28,7 @@ pub spec fn is_justified(trust: Trust, earlier: [Event], id: Chapter, action: Ac
         }
       }
       :blocking(group) =>
-        is_blocking_set(trust, id, group) and have_accepted(earlier, group, made.proposal)
+        is_least_blocking_set(trust, id, group) and have_accepted(earlier, group, made.proposal)
     }
     :confirmed(made) => is_least_quorum_for(trust, id, made.quorum)
       and have_accepted(earlier, made.quorum, made.proposal)

@@ -1,7 +1,7 @@
 // The rules that one chapter's node follows on one question: vote, accept, confirm. A node starts
 // out knowing only its own slices, and learns everything else from messages.
 import ./group { Chapter, Group, group_where, max_chapters }
-import ./trust { Trust, has_nobody_to_spare, intersect, is_quorum }
+import ./trust { Trust, has_nobody_to_spare, intersect, is_least_blocking_set, is_quorum }
 
 // A proposal's position under its question. Any two different ones contradict each other.
 pub type Proposal = Size
@@ -153,6 +153,10 @@ pub fn Node.try_accept(edit self) -> Acceptance? {
   claim if result is some(made) { may_accept(old @view, @id, made.proposal, made.grounds) }
   claim if result is some(made) and made.grounds is :quorum(group) {
     has_nobody_to_spare(@view.trust, group, Group {}.plus(@id))
+  }
+
+  claim if result is some(made) and made.grounds is :blocking(group) {
+    is_least_blocking_set(@view.trust, @id, group)
   }
 
   if @stance().accepted is not none { return none }

@@ -38,6 +38,13 @@ pub spec fn is_blocking_set(trust: Trust, chapter: Chapter, group: Group) -> Boo
     and every slice in trust.slices[chapter] { intersect(slice, group) }
 }
 
+// A blocking set that has no smaller one inside it.
+pub spec fn is_least_blocking_set(trust: Trust, chapter: Chapter, group: Group) -> Bool {
+  is_blocking_set(trust, chapter, group) and every part: Group {
+    if is_blocking_set(trust, chapter, part) and is_subset(part, group) { is_subset(group, part) }
+  }
+}
+
 pub spec fn is_subset(part: Group, whole: Group) -> Bool {
   every chapter: Chapter {
     if part.has(chapter) { whole.has(chapter) }
@@ -111,9 +118,28 @@ pub fn Trust.is_blocked_by(self, chapter: Chapter, group: Group) -> Bool {
 // Finds a blocking set that's made only of chapters from `within`. It leaves out each one that the
 // rest can do without, from the last in the file to the first.
 pub fn Trust.find_blocking_set(self, chapter: Chapter, within: Group) -> Group? {
+  claim if result is some(found) {
+    is_least_blocking_set(self, chapter, found) and is_subset(found, within)
+  }
+
+  claim if result is none {
+    every part: Group {
+      not (is_blocking_set(self, chapter, part) and is_subset(part, within))
+    }
+  }
+
   if not @is_blocked_by(chapter, within) { return none }
   var group = within
   for member in reverse 0..max_chapters {
+    invariant is_blocking_set(self, chapter, group) and is_subset(group, within)
+    invariant every part: Group {
+      if is_blocking_set(self, chapter, part) and is_subset(part, group) {
+        every kept: Chapter {
+          if kept >= member and group.has(kept) { part.has(kept) }
+        }
+      }
+    }
+
     rest = group.minus(member)
     if @is_blocked_by(chapter, rest) { group = rest }
   }

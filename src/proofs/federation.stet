@@ -28,6 +28,10 @@ proof fn grounds_are_real(
     has_nobody_to_spare(federation.nodes[id].view.trust, group, Group {}.plus(id))
   }
 
+  require if grounds is :blocking(group) {
+    is_least_blocking_set(federation.nodes[id].view.trust, id, group)
+  }
+
   claim has_real_grounds(federation, id, proposal, grounds)
 
   if grounds is :quorum(group) { least_quorums_are_real(federation, id, group) }
