@@ -67,6 +67,14 @@ pub fn History.new(trust: Trust) -> History {
 }
 
 pub fn History.acceptance_of(self, id: Chapter) -> Acceptance? {
+  claim if result is some(made) {
+    any event in @events { event.chapter == id and event.action == :accepted(made) }
+  }
+
+  claim if result is none {
+    every proposal: Proposal { not has_accepted(@events, id, proposal) }
+  }
+
   for event in @events {
     if event.chapter == id and event.action is :accepted(made) { return made }
   }

@@ -76,6 +76,15 @@ spec fn is_timely(trust: Trust, faults: Faults, event: Event) -> Bool {
   }
 }
 
+// A crash that was asked for has happened if it was due by the last tick, and is late otherwise.
+spec fn accounts_for_crash(run: Run, id: Chapter, asked: Int?) -> Bool {
+  match asked {
+    none => run.crashed_at(id) is none and run.late_crash_at(id) is none
+    some(due) if 0 <= due <= run.tick => run.crashed_at(id) == due and run.late_crash_at(id) is none
+    some(due) => run.crashed_at(id) is none and run.late_crash_at(id) == due
+  }
+}
+
 spec fn has_only_voted_results(federation: Federation, votes: Votes, id: Chapter) -> Bool {
   trust = federation.council.trust
   node = federation.nodes[id]
@@ -119,6 +128,12 @@ pub fn run(council: Council, votes: Votes, faults: Faults, rng: random.Rng) -> R
   claim every id: Chapter {
     result.federation.nodes[id].stance().vote
       == if is_up(council.trust, faults, id, 0) { votes[id] } else { none }
+  }
+
+  claim every id: Chapter {
+    if not council.trust.slices[id].is_empty() {
+      accounts_for_crash(result, id, faults.crash_ticks[id])
+    }
   }
 
   // Nothing is accepted or confirmed unless a whole quorum was given that vote.
