@@ -370,6 +370,12 @@ test "with no vote, no crash is called late" with scenarios {
   expect ratify(split, "--crash a@25") == ratify(split)
 }
 
+test "a mistyped chapter line is the one that's reported" with scenarios {
+  stderr = "ratify: line 3: expected 'chapter', 'question' or 'proposal'\n"
+  expect ratify(six_chapters.replace("chapter coast", "chaper coast") + cobbles)
+    == CommandResult { exit_code: 2, stderr }
+}
+
 // Runs a random council with random crashes, audits all that's printed, and returns it.
 fn audited_run(seed: Int, loss: Loss) -> Text {
   var rng = random.new(seed)
