@@ -49,6 +49,15 @@ The last is rejected, and shows two quorums that share no chapter.
 | `--seed N` | Chooses which messages are lost or late. It's 1 by default. |
 | `--trace` | Also lists each vote, acceptance, confirmation and crash, with the group behind it. |
 
+A chapter that accepted a proposal and got no further has the group behind that in its row:
+
+    accepted surface=sett by blocking set {fjords}, then stuck: each of its quorums has a crashed chapter
+    accepted ford=yes by quorum {alps, baltic}, then crashed at tick 6
+
+A crash that's due after a question has settled doesn't happen there, and a line says so:
+
+    The crash of coast at tick 25 came too late to happen.
+
 Nodes keep repeating themselves, and a run ends only when no message could help. So loss slows a
 vote down, but only a crash or the lack of a quorum's votes leaves it stuck.
 
@@ -86,12 +95,16 @@ For all slices and votes, and any order in which messages arrive or are lost and
 - A quorum behind an acceptance or a confirmation contains a full slice for each of its members, and
   has the chapter in it, with nobody else to spare. For an acceptance, each member had already voted
   for the proposal or accepted it. For a confirmation, each had already accepted it.
-- A blocking set has a member in each of the chapter's slices, and all of its members had already
-  accepted the proposal.
+- A blocking set has a member in each of the chapter's slices, with nobody to spare, and all of its
+  members had already accepted the proposal.
 - The trace has each vote, acceptance and confirmation that the chapters hold, and no others.
+- The acceptance that's looked up for a chapter's row is that chapter's in the trace, with the same
+  group. One is found whenever the chapter accepted.
 - No chapter takes back or changes a vote, an acceptance or a confirmation.
 - A chapter crashes only at its chosen tick, and from that tick on it doesn't vote, accept or
   confirm.
+- Each crash that a run is given counts as having happened if it was due by the tick of settling, and
+  otherwise as too late. None counts as both, and no other crash counts as either.
 - A node learns what a message tells it. When it tries to accept or confirm, it overlooks no quorum
   or blocking set in what it has heard.
 - When a node sends and the loss is 0, each other chapter has a message on its way, due in 1 to 5
@@ -118,11 +131,14 @@ The compiler also checks that the program reads no clock and no random numbers b
 ## What's only tested
 
 - Reading the file and the options. Random files, with thresholds, abstentions and several
-  questions, are compared with what they were meant to say. Slips on a proposal's line and names
-  that print alike are drawn at random too, and long files are timed.
+  questions, are compared with what they were meant to say. Slips on a proposal's line, mistyped
+  first words and names that print alike are drawn at random too, and long files are timed.
 - Putting the results into words. For random councils and crashes, the printed trace is replayed
   against a separate model, and each row, stuck reason and count of confirmations has to match it.
-- That the trace has each crash and no step twice, and that a row shows a crash only if it happened.
+- That the trace has each crash and no step twice, and that each crash is printed exactly once
+  outside the trace: in its row if it happened, and otherwise as too late.
+- That a blocking set is trimmed from the last chapter to the first, which decides between sets that
+  each have nobody to spare.
 - That nodes keep sending, so that a run ends, up to the largest council at 99% loss.
 - How often nodes send and how many messages are lost, on a few fixed runs.
 - That the same file, options and seed give the same output.
