@@ -6,30 +6,47 @@ None.
 ## Rules that must always hold
 1. A trust setup with two disjoint quorums is rejected, and the two groups shown really are
    disjoint quorums. No other well-formed setup is rejected.
-2. Contradictory proposals are never both confirmed, whatever is lost or late and whoever crashes.
-3. Every reported quorum contains a full slice for each of its members, and all of the members of a
-   confirming quorum accepted the proposal.
-4. Nothing is accepted or confirmed unless a whole quorum voted for it.
-5. A chapter never takes back or changes a vote, an acceptance or a confirmation.
-6. A vote is only called stuck when no further message could help. If nobody crashes and a quorum
+2. Across all of a question's ballots, no two different proposals are ever accepted or confirmed,
+   whatever is lost or late and whoever crashes.
+3. Every reported quorum, also for a skipped ballot, contains a full slice for each of its members.
+   All of the members of a confirming quorum accepted the proposal in that ballot.
+4. Nothing is accepted or confirmed unless a whole quorum voted for it in that ballot.
+5. Within a ballot, a chapter never takes back or changes a vote, an acceptance or a confirmation.
+6. A ballot is only called stuck when no further message could help. If nobody crashes and a quorum
    votes for a proposal, every chapter confirms it.
 7. The same file, options and seed give the same output.
 8. Every blocking set that's shown has a member in each of the chapter's slices, has only chapters
    that had already accepted the proposal, and has nobody to spare.
 9. Under each question, each crash that was asked for shows exactly once outside the trace: in its
-   chapter's row, or as too late.
+   chapter's row in one ballot, or as too late.
+10. If nobody crashes and ballot 1 is stuck, every chapter confirms the first fallback that a whole
+    quorum voted for or would settle for, if there is one.
 
 ## Other rules
 - A chapter is in its own slices.
 - Only proposals under one question contradict each other, so two questions may list the same
   proposal. Titles that differ by case, or by a look-alike letter, are different questions.
-- Each question is a run of its own, from tick 0, with the same loss and crashes.
-- There's no second ballot. A stuck vote is only reported.
+- Each question starts afresh, from tick 0, with the same loss and crashes.
+- Until some chapter has confirmed, even one that then crashed, a question's fallback lines are taken
+  in the file's order, each as a ballot on its proposal alone. After that they print nothing.
+- In a further ballot, a running chapter votes if it's on the line, voted for the proposal in ballot
+  1, or accepted it in an earlier ballot. The others abstain.
+- A further ballot begins on the tick after the last one settled. It runs as the question's first
+  would with the same seed, votes and crashes, only that much later. Nothing heard or accepted, and no
+  message, carries over. Its table, summary, counts and trace tell of it alone.
+- When a ballot settles, a proposal on it is in doubt if its voters there, with every chapter crashed
+  by then, contain a quorum. All of a question's proposals are on ballot 1, even those with no voters.
+  A later crash doesn't reopen an earlier ballot, and a doubt lasts for the question.
+- A fallback is skipped if any other proposal is in doubt, and takes no number and no ticks. Its line
+  names the first such proposal in the file, and a quorum from the first ballot that put it in doubt,
+  with nobody to spare.
+- A chapter that crashed in an earlier ballot has `-` as its vote and `absent` as its result, and isn't
+  in the trace. One that crashes at a ballot's first tick crashed in that ballot.
 - A crash is for good. What the chapter sent before it may still arrive, and what it had confirmed
   still counts.
-- A crash that's due after a question has settled gets a line that says it came too late. Those lines
-  follow the question's summary, before any trace, in the file's order of chapters. A crash at the
-  very tick of settling did happen.
+- A crash that's due after a question's last ballot has settled gets a line that says it came too
+  late. Those lines follow that ballot's summary, before any trace or skipped ballot, in the file's
+  order of chapters. A crash at the very tick of settling did happen.
 - A chapter with a crash in each of its quorums is given that reason, even if the vote also tied.
 - Every node sends to every other when it votes or accepts, and again every 5 ticks. Peers learn its
   slices from those messages.
@@ -50,5 +67,8 @@ None.
 - A line that begins with an unknown word is blamed before any unknown chapter is.
 - A chapter that needs nobody else lists itself as a slice. An empty slice is a mistake.
 - A chapter may abstain, and a proposal may have no voters. Voting twice on a question is a mistake.
+- A fallback names a proposal that's listed above it under the same question, typed the same way. Any
+  other name is a mistake, and so is a second fallback for one proposal. The line may list nobody, and
+  a chapter may be on several.
 - A file with no questions just has its trust checked.
 - A rejection is printed on standard output, as other results are.
