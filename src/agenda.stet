@@ -1,7 +1,7 @@
 // Reads the council's file. README.md describes the format.
 import ./group { Chapter, Group, all_groups, max_chapters }
 import ./name_set { NameSet, reading }
-import ./node { Votes }
+import ./node { Proposal, Votes }
 import ./trust { Trust }
 
 // What the report shows for a chapter that cast no vote.
@@ -13,10 +13,17 @@ pub data Agenda {
   questions: Map<Text, Question> = Map(),  // By title, in the file's order.
 }
 
-pub data Question { proposals: List<Text> = [], votes: Votes = [none; max_chapters] }
+pub data Question {
+  proposals: List<Text> = [],
+  votes: Votes = [none; max_chapters],
+  fallbacks: List<Fallback> = [],  // In the file's order.
+}
+
+// `willing` has the chapters that would settle for the proposal.
+pub data Fallback { proposal: Proposal, willing: Group }
 
 // The first word of a line.
-type Keyword = chapter | question | proposal
+type Keyword = chapter | question | proposal | fallback
 
 pub type Error = no_chapters | at_line(Int, Problem)
 
@@ -38,6 +45,8 @@ pub type Problem =
   | reserved_proposal
   | repeated_proposal(Text)
   | second_vote(Text)
+  | unknown_proposal(Text)
+  | second_fallback(Text)
 
 pub fn Error.message(self) -> Text {
   match self {
@@ -49,7 +58,7 @@ pub fn Error.message(self) -> Text {
 fn Problem.message(self) -> Text {
   match self {
     :unprintable => "there's a character that can't be printed"
-    :unknown_keyword => "expected 'chapter', 'question' or 'proposal'"
+    :unknown_keyword => "expected 'chapter', 'question', 'proposal' or 'fallback'"
     :no_colon => "expected a name, a colon and then chapters"
     :bad_name(name) => "'{name}' isn't one word with no digit at its start and no | or @"
     :too_many_chapters => "there can't be more than {max_chapters} chapters"
@@ -65,6 +74,8 @@ fn Problem.message(self) -> Text {
     :reserved_proposal => "a proposal can't be called {no_vote}, which stands for no vote"
     :repeated_proposal(name) => "{name} is already proposed for this question"
     :second_vote(name) => "{name} has already voted on this question"
+    :unknown_proposal(name) => "{name} isn't proposed above this line, under the same question"
+    :second_fallback(name) => "there's already a fallback for {name}"
   }
 }
 
@@ -77,15 +88,17 @@ pub fn parse(text: Str) -> Agenda fails Error {
 
   var agenda = Agenda { names, trust: Trust.empty() }
   var asked = NameSet()
-  var proposed = NameSet()  // Under the latest question.
+  var proposed = NameSet(), fallen_back_on = Set<Proposal>()  // Under the latest question.
   for_each_entry(text, (word, rest) => {
     match known_keyword(word) {
       :chapter => agenda.add_slices(rest)
       :question => {
         agenda.add_question(rest, edit asked)
         proposed = NameSet()
+        fallen_back_on = Set()
       }
       :proposal => agenda.add_proposal(rest, edit proposed)
+      :fallback => agenda.add_fallback(rest, proposed, edit fallen_back_on)
     }
   }) catch e {
     // The chapter may be on a later line whose first word was mistyped, so that's blamed first.
@@ -192,6 +205,23 @@ fn Agenda.add_proposal(edit self, entry: Str, edit proposed: NameSet) {
   }
 
   question.proposals.push(name)
+}
+
+fn Agenda.add_fallback(
+  edit self,
+  entry: Str,
+  proposed: NameSet,
+  edit fallen_back_on: Set<Proposal>,
+) {
+  (name, listed) = cut_proposal(entry)
+  willing = @read_group(listed.words().list())
+  proposal = proposed.position(name) else fail Problem.unknown_proposal(name)
+  edit question = @questions.value_at(@questions.size - 1)
+
+  // It isn't enough that the name reads the same.
+  if question.proposals[proposal] != name { fail Problem.unknown_proposal(name) }
+  if not fallen_back_on.add(proposal) { fail Problem.second_fallback(name) }
+  question.fallbacks.push(Fallback { proposal, willing })
 }
 
 fn Agenda.read_group(self, names: [Str]) -> Group {

@@ -32,7 +32,8 @@ test "there may be ten chapters, but not eleven" {
 
 test "a mistake in the chapters is reported with its line" {
   expect complaint("# Nothing\n") == "there are no chapters"
-  expect complaint("\nchapters a: a") == "line 2: expected 'chapter', 'question' or 'proposal'"
+  expect complaint("\nchapters a: a")
+    == "line 2: expected 'chapter', 'question', 'proposal' or 'fallback'"
   expect complaint("chapter a: b") == "line 1: there's no chapter called b"
   expect complaint("chapter a: a\nchapter a: a") == "line 2: there's already a chapter called a"
   expect complaint("chapter a: a a") == "line 1: a is listed twice"
@@ -48,7 +49,7 @@ test "a mistyped chapter line is blamed, and not an earlier line that names the 
     chapter baltic: alps coast
     {each("chaper coast:", "Chapter coast:", "coast:")} alps baltic
     """
-  expect complaint(text) == "line 4: expected 'chapter', 'question' or 'proposal'"
+  expect complaint(text) == "line 4: expected 'chapter', 'question', 'proposal' or 'fallback'"
 }
 
 test "an unknown word doesn't hide an earlier mistake that it can't have caused" {
@@ -131,6 +132,53 @@ test "an accent that's typed as two characters doesn't make a new proposal or ch
 test "a proposal can't be called what's printed for no vote" {
   expect complaint(sample + "proposal -: b")
     == "line 5: a proposal can't be called -, which stands for no vote"
+}
+
+test "fallbacks keep the file's order, may list nobody, and may share chapters" {
+  agenda = parse(
+    sample + """
+      proposal side:left=z:
+      fallback side:left=z: b a
+      proposal w: b
+      fallback w:
+      fallback x=y: b
+      question R
+      proposal x=y:
+      fallback x=y: a
+      """
+  )
+  expect agenda.questions["Q"].fallbacks == [
+    Fallback { proposal: 1, willing: Group.of([0, 1]) },
+    Fallback { proposal: 2, willing: Group {} },
+    Fallback { proposal: 0, willing: Group.of([1]) },
+  ]
+  expect agenda.questions["Q"].votes[..2] == [0, 2]
+  expect agenda.questions["R"].fallbacks == [Fallback { proposal: 0, willing: Group.of([0]) }]
+}
+
+test "a fallback has to name a proposal that's above it, under its own question" {
+  expect complaint(sample + "fallback z: b\nproposal z:")
+    == "line 5: z isn't proposed above this line, under the same question"
+  expect parse(sample + "question R\nfallback x=y: b") fails :at_line(6, :unknown_proposal("x=y"))
+  expect parse("chapter a: a\nfallback x: a") fails :at_line(2, :unknown_proposal("x"))
+}
+
+test "a fallback's proposal has to be typed the same way" {
+  start = sample + "proposal le caf\u{e9}:\nfallback"
+  expect parse("{start} le caf\u{e9}: a") succeeds
+  name = each("le cafe\u{301}", "le  caf\u{e9}", "le caf\u{e9}\u{200b}", "Le caf\u{e9}")
+  expect parse("{start} {name}: a") fails :at_line(6, :unknown_proposal(_))
+}
+
+test "a mistake in a fallback is reported with its line" {
+  expect complaint(sample + "fallback x=y:\nfallback x=y: b")
+    == "line 6: there's already a fallback for x=y"
+  expect parse(sample + "fallback x=y: c") fails :at_line(5, :unknown_chapter("c"))
+  expect parse(sample + "fallback x=y: b b") fails :at_line(5, :listed_twice("b"))
+  expect parse(sample + "fallback {each("", ": b", "x=y", "x=y:b")}") fails :at_line(
+    5,
+    :bad_proposal,
+  )
 }
 
 // Each row has ways to type one word, and no two rows read the same.

@@ -371,7 +371,7 @@ test "with no vote, no crash is called late" with scenarios {
 }
 
 test "a mistyped chapter line is the one that's reported" with scenarios {
-  stderr = "ratify: line 3: expected 'chapter', 'question' or 'proposal'\n"
+  stderr = "ratify: line 3: expected 'chapter', 'question', 'proposal' or 'fallback'\n"
   expect ratify(six_chapters.replace("chapter coast", "chaper coast") + cobbles)
     == CommandResult { exit_code: 2, stderr }
 }

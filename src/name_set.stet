@@ -8,6 +8,9 @@ pub fn NameSet.new() -> NameSet { NameSet {} }
 // Returns false if the set already has a name that reads the same.
 pub fn NameSet.add(edit self, name: Str) -> Bool { @readings.add(reading(name)) }
 
+// Returns how many names were added before the one that reads the same, if there is one.
+pub fn NameSet.position(self, name: Str) -> Int? { @readings.position(reading(name)) }
+
 // Leaves out what a reader doesn't see: invisible characters, the kind and number of spaces, and
 // how an accent was typed. Unlike unicode.name_key it keeps case, since FIXME and fixme are rival
 // tags.
