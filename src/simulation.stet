@@ -1,5 +1,5 @@
-// Runs one question's vote over a network that loses, delays and reorders messages. This only
-// chooses which of the Federation's steps comes next, so nothing here can break its claims.
+// Runs one ballot over a network that loses, delays and reorders messages. This only chooses which
+// of the Federation's steps comes next, so nothing here can break its claims.
 part proofs/simulation
 
 import random
@@ -28,7 +28,8 @@ pub type Run {
   pub readonly federation: Federation,
   pub readonly running: Group,
   pub readonly history: History,
-  pub readonly tick: Int = 0,
+  pub readonly start: Int,
+  pub readonly tick: Int,
   pub readonly sent: Int = 0,
   pub readonly lost: Int = 0,
   chapters: List<Chapter>,
@@ -43,7 +44,10 @@ pub type Run {
   claim every id: Chapter { is_recorded(@history.events, id, @federation.nodes[id]) }
   claim every event in @history.events { is_timely(@federation.council.trust, @faults, event) }
   claim every method {
-    @federation.council == old @federation.council and @faults == old @faults and @tick == old @tick
+    @federation.council == old @federation.council
+      and @faults == old @faults
+      and @start == old @start
+      and @tick == old @tick
   }
 
 spec fn is_recorded(events: [Event], id: Chapter, node: Node) -> Bool {
@@ -76,12 +80,15 @@ spec fn is_timely(trust: Trust, faults: Faults, event: Event) -> Bool {
   }
 }
 
-// A crash that was asked for has happened if it was due by the last tick, and is late otherwise.
+// A crash that was asked for leaves its chapter absent if it was due before the first tick. It has
+// happened in this run if it was due from then to the last tick, and is late otherwise.
 spec fn accounts_for_crash(run: Run, id: Chapter, asked: Int?) -> Bool {
-  match asked {
-    none => run.crashed_at(id) is none and run.late_crash_at(id) is none
-    some(due) if 0 <= due <= run.tick => run.crashed_at(id) == due and run.late_crash_at(id) is none
-    some(due) => run.crashed_at(id) is none and run.late_crash_at(id) == due
+  run.is_absent(id) == (asked is some(before) and 0 <= before < run.start) and match asked {
+    some(due) if run.start <= due <= run.tick =>
+      run.crashed_at(id) == due and run.late_crash_at(id) is none
+    some(due) if not run.is_absent(id) =>
+      run.crashed_at(id) is none and run.late_crash_at(id) == due
+    else => run.crashed_at(id) is none and run.late_crash_at(id) is none
   }
 }
 
@@ -119,15 +126,17 @@ spec fn is_on_its_way(federation: Federation, from: Chapter, to: Chapter, tick: 
 }
 
 // There's no deadline: a run goes on until no message could tell any node anything new.
-pub fn run(council: Council, votes: Votes, faults: Faults, rng: random.Rng) -> Run {
+pub fn run(council: Council, votes: Votes, faults: Faults, rng: random.Rng, start: Int = 0) -> Run {
+  require start >= 0
   claim result.federation.council == council and result.faults == faults
+  claim start == result.start <= result.tick
   claim knows_who_is_up(result)
   claim is_at_rest(result.federation, result.running)
 
   // Each chapter casts the vote that it was given, unless it's down from the start.
   claim every id: Chapter {
     result.federation.nodes[id].stance().vote
-      == if is_up(council.trust, faults, id, 0) { votes[id] } else { none }
+      == if is_up(council.trust, faults, id, start) { votes[id] } else { none }
   }
 
   claim every id: Chapter {
@@ -144,12 +153,15 @@ pub fn run(council: Council, votes: Votes, faults: Faults, rng: random.Rng) -> R
     have_confirmed_any_winner(result.federation, result.running, votes)
   }
 
-  running = group_where(id => not council.trust.slices[id].is_empty())
+  chapters = group_where(id => not council.trust.slices[id].is_empty())
+  running = group_where(id => chapters.has(id) and not faults.has_crashed_before(id, start))
   var state = Run {
     federation: Federation(council),
     running,
     history: History(council.trust),
-    chapters: running.members(),
+    start,
+    tick: start,
+    chapters: chapters.members(),
     faults,
     rng,
   }
@@ -158,7 +170,7 @@ pub fn run(council: Council, votes: Votes, faults: Faults, rng: random.Rng) -> R
   state.cast(votes)
   state.take_turns(running)
   while not state.is_settled() {
-    invariant state.tick >= 0 and knows_who_is_up(state)
+    invariant start == state.start <= state.tick and knows_who_is_up(state)
     invariant are_idle(state.federation, state.running)
 
     state.tick += 1
@@ -172,9 +184,16 @@ pub fn run(council: Council, votes: Votes, faults: Faults, rng: random.Rng) -> R
   state
 }
 
-// Returns none for a chapter that's still running, even if it was to crash after the run settled.
+fn Faults.has_crashed_before(self, id: Chapter, tick: Int) -> Bool {
+  @crash_ticks[id] is some(due) and 0 <= due < tick
+}
+
+// The chapter crashed before this run began.
+pub fn Run.is_absent(self, id: Chapter) -> Bool { @faults.has_crashed_before(id, @start) }
+
+// The tick of a crash that happened in this run, and neither before it nor after it settled.
 pub fn Run.crashed_at(self, id: Chapter) -> Int? {
-  if @running.has(id) { none } else { @faults.crash_ticks[id] }
+  if @running.has(id) or @is_absent(id) { none } else { @faults.crash_ticks[id] }
 }
 
 // The tick of a crash that was asked for, but was due after the run settled.
@@ -255,7 +274,7 @@ fn Run.take_turns(edit self, informed: Group) {
 
     if not @running.has(id) { continue }
     has_news = informed.has(id) and @advance(id)
-    if has_news or @tick % resend_interval == 0 { @broadcast(id) }
+    if has_news or (@tick - @start) % resend_interval == 0 { @broadcast(id) }
   }
 }
 

@@ -120,6 +120,30 @@ test "crashes midway leave one result, and no message that could help" (seed: In
   }
 }
 
+test "a run that starts later is the same run, with those that crashed before it absent" (
+  seed: Int,
+  loss: Loss,
+) {
+  var rng = random.new(seed)
+  ballot = random_ballot(edit rng)
+  start = rng.between(1, 12)
+  crash_ticks = random_crashes(edit rng, 25)
+  var sooner = copy crash_ticks
+  for edit tick in sooner { tick = tick.map(due => max(due - start, 0)) }
+  first = run(ballot.council, ballot.votes, Faults { loss, crash_ticks: sooner }, rng)
+  later = run(ballot.council, ballot.votes, Faults { loss, crash_ticks }, rng, start)
+
+  expect later.federation.nodes == first.federation.nodes and later.running == first.running
+  expect (later.tick, later.sent, later.lost) == (first.tick + start, first.sent, first.lost)
+  expect later.history.events
+    == first.history.events
+      .filter(event => not later.is_absent(event.chapter))
+      .map(event => Event { ..event, tick: event.tick + start })
+  for id in model.everyone(ballot.slices) {
+    expect later.is_absent(id) == (crash_ticks[id] is some(due) and due < start)
+  }
+}
+
 test "a vote that was sent just before a crash still counts" {
   // Chapter 0 needs 1, which crashes with its vote still on the way.
   council = Council(trust_of([[[1]], [[0]]]))
