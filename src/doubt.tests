@@ -1,0 +1,35 @@
+import random
+import ./council { Council }
+import ./group { max_chapters }
+import ./helpers { three_of_four }
+import ./node { Votes }
+import ./simulation { Faults }
+
+// Any three of the four chapters are a quorum. Those in `crashed` are down from the start.
+fn ballot_of_four(cast: [Proposal?], crashed: [Chapter], start: Int = 0) -> Run {
+  var votes: Votes = [none; max_chapters], faults = Faults {}
+  for id, vote in cast { votes[id] = vote }
+  for id in crashed { faults.crash_ticks[id] = 0 }
+  simulation.run(Council(three_of_four()), votes, faults, random.new(1), start)
+}
+
+test "a split vote with no crash leaves nothing in doubt" {
+  expect doubts_after(ballot_of_four([0, 0, 1, 1], []), 0, 2) == []
+}
+
+test "a chapter that crashed, in this ballot or before it, may have voted for anything" {
+  finished = ballot_of_four([1, 0, 1, 0], [3], each(0, 7))
+  expect doubts_after(finished, 0, 2) == [Doubt { proposal: 1, quorum: Group.of([0, 2, 3]) }]
+}
+
+test "several proposals can be in doubt, but only those that were on the ballot" {
+  finished = ballot_of_four([2, 0], [2, 3])
+  last = Doubt { proposal: 2, quorum: Group.of([0, 2, 3]) }
+  expect doubts_after(finished, 0, 3) == [Doubt { proposal: 0, quorum: Group.of([1, 2, 3]) }, last]
+  expect doubts_after(finished, 2, 3) == [last]
+}
+
+test "if a whole quorum has crashed, even a proposal with no voters is in doubt" {
+  expect doubts_after(ballot_of_four([], [0, 1, 2, 3]), 0, 1)
+    == [Doubt { proposal: 0, quorum: Group.of([0, 1, 2]) }]
+}
