@@ -1,0 +1,79 @@
+import ./group { Group }
+import ./helpers { three_of_four }
+import ./simulation { Loss }
+
+// Any three of these four chapters are a quorum.
+const four = """
+  chapter a: 2 of b c d
+  chapter b: 2 of a c d
+  chapter c: 2 of a b d
+  chapter d: 2 of a b c
+  question Q
+
+  """
+
+fn first_ballot(lines: Str, faults: Faults = Faults {}) -> Ballots {
+  question = agenda.parse(four + lines).questions["Q"]
+  Ballots(Council(three_of_four()), question, faults, random.new(1))
+}
+
+fn Ballots.confirmed(self) -> List<Proposal?> {
+  @latest.federation.nodes[..4].map(node => node.confirmation?.proposal)
+}
+
+test "fallbacks are held in turn, until one is confirmed" {
+  var ballots = first_ballot("""
+    proposal x: a b
+    proposal y: c d
+    proposal z:
+    fallback z: a d
+    fallback y: b
+    fallback x: c d
+    """)
+  settled = ballots.latest.tick
+  expect not ballots.is_at_last() and ballots.take_fallback() == :held(2)
+  expect ballots.number == 2 and ballots.latest.start == settled + 1
+  expect ballots.confirmed() == [none, none, none, none]
+  expect not ballots.is_at_last() and ballots.take_fallback() == :held(1)
+  expect ballots.number == 3 and ballots.confirmed() == [1, 1, 1, 1]
+  expect ballots.is_at_last() and ballots.take_fallback() is none
+}
+
+test "a fallback is skipped while another proposal is in doubt, but not while its own is" {
+  var faults = Faults {}
+  faults.crash_ticks[3] = 0
+  var ballots =
+    first_ballot("proposal x: a b\nproposal y: c\nfallback y: a b\nfallback x: c", faults)
+  expect ballots.take_fallback() == :skipped(1, Doubt { proposal: 0, quorum: Group.of([0, 1, 3]) })
+  expect ballots.number == 1 and not ballots.is_at_last()
+  expect ballots.take_fallback() == :held(0) and ballots.confirmed() == [0, 0, 0, none]
+}
+
+test "a later crash doesn't put an earlier ballot's proposal in doubt" {
+  lines = "proposal x: a b\nproposal y: c\nproposal z:\nfallback z:\nfallback y: a b"
+  var faults = Faults {}
+  faults.crash_ticks[3] = first_ballot(lines).latest.tick + 1
+  var ballots = first_ballot(lines, faults)
+  expect ballots.take_fallback() == :held(2) and not ballots.latest.running.has(3)
+  expect ballots.take_fallback() == :held(1) and ballots.confirmed() == [1, 1, 1, none]
+}
+
+test "whoever crashes and whenever, only one proposal is ever accepted" (seed: Int, loss: Loss) {
+  var rng = random.new(seed)
+  var faults = Faults { loss }
+  for _ in 0..rng.between(1, 2) { faults.crash_ticks[rng.below(4)] = rng.below(20) }
+
+  // Each of these would be confirmed if it had a ballot to itself.
+  first_voters = rng.choice(["a b", "a b c"]) else panic("no voters")
+  var ballots = first_ballot(
+    "proposal x: {first_voters}\nproposal y:\nproposal z:\nfallback y: b c d\nfallback z: a b c d",
+    faults,
+  )
+  var accepted = Set<Proposal>()
+  loop {
+    accepted.extend(ballots.latest.federation.nodes.filter_map(node => node.stance().accepted))
+    if ballots.take_fallback() is none { break }
+  }
+
+  expect accepted.size <= 1
+}
