@@ -3,7 +3,8 @@ import cli
 import io
 import random
 import system
-import ./agenda { Agenda }
+import ./agenda { Agenda, Question }
+import ./ballots { Ballots }
 import ./council { Council }
 import ./group { max_chapters }
 import ./report
@@ -70,13 +71,31 @@ fn run(business: Agenda, faults: Faults, options: Options) -> u8 fails io.Error 
   io.with_stdout(print => {
     print(report.approval(business))
     for index, (title, question) in business.questions.into_list() {
-      finished = simulation.run(council, question.votes, faults, random.stream(options.seed, index))
-      print(report.results(business, title, question, finished))
-      if options.trace { print(report.timeline(business, question, finished)) }
+      var ballots = Ballots(council, question, faults, random.stream(options.seed, index))
+      print(report.question_heading(title))
+      print(latest_ballot(business, question, ballots, options))
+      while ballots.take_fallback() is some(turn) {
+        match turn {
+          :held(proposal) => {
+            print(report.ballot_heading(question, proposal, ballots))
+            print(latest_ballot(business, question, ballots, options))
+          }
+          :skipped(proposal, doubt) => print(report.skipped(business, question, proposal, doubt))
+        }
+      }
     }
   })
 
   0
+}
+
+fn latest_ballot(business: Agenda, question: Question, ballots: Ballots, options: Options) -> Text {
+  results = report.results(business, question, ballots)
+  if options.trace {
+    results + report.timeline(business, question, ballots.latest)
+  } else {
+    results
+  }
 }
 
 fn complain(exit_code: u8, message: Str) -> u8 {

@@ -376,6 +376,343 @@ test "a mistyped chapter line is the one that's reported" with scenarios {
     == CommandResult { exit_code: 2, stderr }
 }
 
+test "a split vote gets a further ballot, and a confirmed one doesn't" with scenarios {
+  questions = """
+    question How are cobbled streets tagged?
+    proposal surface=sett: alps baltic coast fjords
+    proposal surface=cobblestone: delta
+    fallback surface=cobblestone: alps baltic
+
+    question Where are sidewalks mapped?
+    proposal footway=sidewalk: alps baltic fjords isles
+    proposal sidewalk:both=yes: coast delta
+    fallback footway=sidewalk: coast delta
+    """
+  stdout = """
+    Trust is sound: 6 chapters, and no two quorums are disjoint.
+
+    Question: How are cobbled streets tagged?
+      Chapter  Vote                 Result
+      alps     surface=sett         confirmed surface=sett by quorum \{alps, baltic, coast}
+      baltic   surface=sett         confirmed surface=sett by quorum \{alps, baltic, coast}
+      coast    surface=sett         confirmed surface=sett by quorum \{alps, baltic, coast}
+      delta    surface=cobblestone  confirmed surface=sett by quorum \{baltic, coast, delta}
+      fjords   surface=sett         confirmed surface=sett by quorum \{alps, baltic, delta, fjords}
+      isles    -                    confirmed surface=sett by quorum \{baltic, coast, delta, fjords, isles}
+    6 of 6 confirmed surface=sett. Settled at tick 20, with 26 of 170 messages lost.
+
+    Question: Where are sidewalks mapped?
+      Chapter  Vote               Result
+      alps     footway=sidewalk   stuck: no quorum voted the same way
+      baltic   footway=sidewalk   stuck: no quorum voted the same way
+      coast    sidewalk:both=yes  stuck: no quorum voted the same way
+      delta    sidewalk:both=yes  stuck: no quorum voted the same way
+      fjords   footway=sidewalk   stuck: no quorum voted the same way
+      isles    footway=sidewalk   stuck: no quorum voted the same way
+    Nothing was confirmed. Settled at tick 9, with 11 of 60 messages lost.
+
+    Ballot 2, from tick 10: footway=sidewalk
+      Chapter  Vote              Result
+      alps     footway=sidewalk  confirmed footway=sidewalk by quorum \{alps, coast, delta}
+      baltic   footway=sidewalk  confirmed footway=sidewalk by quorum \{alps, baltic, coast}
+      coast    footway=sidewalk  confirmed footway=sidewalk by quorum \{baltic, coast, delta}
+      delta    footway=sidewalk  confirmed footway=sidewalk by quorum \{alps, coast, delta}
+      fjords   footway=sidewalk  confirmed footway=sidewalk by quorum \{alps, baltic, coast, fjords}
+      isles    footway=sidewalk  confirmed footway=sidewalk by quorum \{alps, baltic, coast, fjords, isles}
+    6 of 6 confirmed footway=sidewalk. Settled at tick 22, with 21 of 120 messages lost.
+
+    """
+  expect ratify(six_chapters + questions) == CommandResult { stdout }
+}
+
+test "each ballot has its own trace, and a compromise with no voters can win" with scenarios {
+  questions = """
+    question Where are sidewalks mapped?
+    proposal footway=sidewalk: alps baltic fjords isles
+    proposal sidewalk:both=yes: coast delta
+    proposal sidewalk=separate:
+    fallback sidewalk:both=yes: fjords
+    fallback sidewalk=separate: alps coast delta
+    fallback footway=sidewalk: coast
+    """
+  stdout = """
+    Trust is sound: 6 chapters, and no two quorums are disjoint.
+
+    Question: Where are sidewalks mapped?
+      Chapter  Vote               Result
+      alps     footway=sidewalk   stuck: no quorum voted the same way
+      baltic   footway=sidewalk   stuck: no quorum voted the same way
+      coast    sidewalk:both=yes  stuck: no quorum voted the same way
+      delta    sidewalk:both=yes  stuck: no quorum voted the same way
+      fjords   footway=sidewalk   stuck: no quorum voted the same way
+      isles    footway=sidewalk   stuck: no quorum voted the same way
+    Nothing was confirmed. Settled at tick 5, with 0 of 60 messages lost.
+
+      Tick  Chapter  Event
+         0  alps     voted for footway=sidewalk
+         0  baltic   voted for footway=sidewalk
+         0  coast    voted for sidewalk:both=yes
+         0  delta    voted for sidewalk:both=yes
+         0  fjords   voted for footway=sidewalk
+         0  isles    voted for footway=sidewalk
+
+    Ballot 2, from tick 6: sidewalk:both=yes
+      Chapter  Vote               Result
+      alps     -                  stuck: no quorum voted the same way
+      baltic   -                  stuck: no quorum voted the same way
+      coast    sidewalk:both=yes  stuck: no quorum voted the same way
+      delta    sidewalk:both=yes  stuck: no quorum voted the same way
+      fjords   sidewalk:both=yes  stuck: no quorum voted the same way
+      isles    -                  stuck: no quorum voted the same way
+    Nothing was confirmed. Settled at tick 11, with 0 of 60 messages lost.
+
+      Tick  Chapter  Event
+         6  coast    voted for sidewalk:both=yes
+         6  delta    voted for sidewalk:both=yes
+         6  fjords   voted for sidewalk:both=yes
+
+    Ballot 3, from tick 12: sidewalk=separate
+      Chapter  Vote               Result
+      alps     sidewalk=separate  confirmed sidewalk=separate by quorum \{alps, coast, delta}
+      baltic   -                  confirmed sidewalk=separate by quorum \{baltic, coast, delta}
+      coast    sidewalk=separate  confirmed sidewalk=separate by quorum \{alps, coast, delta}
+      delta    sidewalk=separate  confirmed sidewalk=separate by quorum \{baltic, coast, delta}
+      fjords   -                  confirmed sidewalk=separate by quorum \{alps, coast, delta, fjords}
+      isles    -                  confirmed sidewalk=separate by quorum \{alps, baltic, coast, fjords, isles}
+    6 of 6 confirmed sidewalk=separate. Settled at tick 24, with 0 of 115 messages lost.
+
+      Tick  Chapter  Event
+        12  alps     voted for sidewalk=separate
+        12  coast    voted for sidewalk=separate
+        12  delta    voted for sidewalk=separate
+        14  coast    accepted sidewalk=separate by quorum \{alps, coast, delta}
+        14  delta    accepted sidewalk=separate by quorum \{alps, coast, delta}
+        17  alps     accepted sidewalk=separate by quorum \{alps, coast, delta}
+        18  alps     confirmed sidewalk=separate by quorum \{alps, coast, delta}
+        19  baltic   accepted sidewalk=separate by blocking set \{coast, delta}
+        19  baltic   confirmed sidewalk=separate by quorum \{baltic, coast, delta}
+        19  fjords   accepted sidewalk=separate by blocking set \{coast, delta}
+        19  isles    accepted sidewalk=separate by blocking set \{coast}
+        20  fjords   confirmed sidewalk=separate by quorum \{alps, coast, delta, fjords}
+        21  delta    confirmed sidewalk=separate by quorum \{baltic, coast, delta}
+        22  coast    confirmed sidewalk=separate by quorum \{alps, coast, delta}
+        23  isles    confirmed sidewalk=separate by quorum \{alps, baltic, coast, fjords, isles}
+
+    """
+  expect ratify(six_chapters + questions, "--loss 0 --trace") == CommandResult { stdout }
+}
+
+test "an unsafe ballot is skipped, and a chapter that crashed earlier is absent" with scenarios {
+  questions = """
+    question Where are sidewalks mapped?
+    proposal footway=sidewalk: alps baltic fjords isles
+    proposal sidewalk:both=yes: coast delta
+    fallback sidewalk:both=yes: alps baltic
+    fallback footway=sidewalk: coast
+    """
+  stdout = """
+    Trust is sound: 6 chapters, and no two quorums are disjoint.
+
+    Question: Where are sidewalks mapped?
+      Chapter  Vote               Result
+      alps     footway=sidewalk   stuck: no quorum voted the same way
+      baltic   footway=sidewalk   stuck: no quorum voted the same way
+      coast    sidewalk:both=yes  stuck: no quorum voted the same way
+      delta    -                  crashed at tick 0
+      fjords   footway=sidewalk   stuck: no quorum voted the same way
+      isles    footway=sidewalk   stuck: no quorum voted the same way
+    Nothing was confirmed. Settled at tick 10, with 12 of 75 messages lost.
+
+    No ballot on sidewalk:both=yes: the running chapters can't rule out that quorum \{alps, baltic, delta} voted for footway=sidewalk.
+
+    Ballot 2, from tick 11: footway=sidewalk
+      Chapter  Vote              Result
+      alps     footway=sidewalk  confirmed footway=sidewalk by quorum \{alps, baltic, coast}
+      baltic   footway=sidewalk  confirmed footway=sidewalk by quorum \{alps, baltic, coast}
+      coast    footway=sidewalk  confirmed footway=sidewalk by quorum \{alps, baltic, coast}
+      delta    -                 absent
+      fjords   footway=sidewalk  confirmed footway=sidewalk by quorum \{alps, baltic, coast, fjords}
+      isles    footway=sidewalk  confirmed footway=sidewalk by quorum \{alps, baltic, coast, fjords, isles}
+    5 of 6 confirmed footway=sidewalk. Settled at tick 36, with 26 of 165 messages lost.
+
+    """
+  expect ratify(six_chapters + questions, "--crash delta@0") == CommandResult { stdout }
+}
+
+test "a further ballot can leave a doubt, and a late crash follows the last one held"
+    with scenarios {
+  questions = """
+    question Where are sidewalks mapped?
+    proposal footway=sidewalk: alps fjords
+    proposal sidewalk:both=yes: baltic isles
+    proposal sidewalk=separate: coast
+    fallback footway=sidewalk: baltic
+    fallback sidewalk:both=yes: alps coast
+    fallback sidewalk=separate:
+    """
+  stdout = """
+    Trust is sound: 6 chapters, and no two quorums are disjoint.
+
+    Question: Where are sidewalks mapped?
+      Chapter  Vote               Result
+      alps     footway=sidewalk   stuck: no quorum voted the same way
+      baltic   sidewalk:both=yes  stuck: no quorum voted the same way
+      coast    sidewalk=separate  stuck: no quorum voted the same way
+      delta    -                  crashed at tick 2
+      fjords   footway=sidewalk   stuck: no quorum voted the same way
+      isles    sidewalk:both=yes  stuck: no quorum voted the same way
+    Nothing was confirmed. Settled at tick 10, with 12 of 80 messages lost.
+
+    Ballot 2, from tick 11: footway=sidewalk
+      Chapter  Vote              Result
+      alps     footway=sidewalk  stuck: no quorum voted the same way
+      baltic   footway=sidewalk  stuck: no quorum voted the same way
+      coast    -                 stuck: no quorum voted the same way
+      delta    -                 absent
+      fjords   footway=sidewalk  stuck: no quorum voted the same way
+      isles    -                 stuck: no quorum voted the same way
+    Nothing was confirmed. Settled at tick 21, with 12 of 75 messages lost.
+    The crash of isles at tick 500 came too late to happen.
+
+    No ballot on sidewalk:both=yes: the running chapters can't rule out that quorum \{alps, baltic, delta} voted for footway=sidewalk.
+
+    No ballot on sidewalk=separate: the running chapters can't rule out that quorum \{alps, baltic, delta} voted for footway=sidewalk.
+
+    """
+  expect ratify(six_chapters + questions, "--crash delta@2 --crash isles@500")
+    == CommandResult { stdout }
+}
+
+test "a crash happens in the ballot that covers its tick, even the first tick" with scenarios {
+  questions = """
+    question Where are sidewalks mapped?
+    proposal footway=sidewalk: alps baltic fjords isles
+    proposal sidewalk:both=yes: coast delta
+    fallback footway=sidewalk: coast delta
+    """
+  stdout = """
+    Trust is sound: 6 chapters, and no two quorums are disjoint.
+
+    Question: Where are sidewalks mapped?
+      Chapter  Vote               Result
+      alps     footway=sidewalk   stuck: no quorum voted the same way
+      baltic   footway=sidewalk   stuck: no quorum voted the same way
+      coast    sidewalk:both=yes  stuck: no quorum voted the same way
+      delta    sidewalk:both=yes  stuck: no quorum voted the same way
+      fjords   footway=sidewalk   stuck: no quorum voted the same way
+      isles    footway=sidewalk   stuck: no quorum voted the same way
+    Nothing was confirmed. Settled at tick 5, with 0 of 60 messages lost.
+
+      Tick  Chapter  Event
+         0  alps     voted for footway=sidewalk
+         0  baltic   voted for footway=sidewalk
+         0  coast    voted for sidewalk:both=yes
+         0  delta    voted for sidewalk:both=yes
+         0  fjords   voted for footway=sidewalk
+         0  isles    voted for footway=sidewalk
+
+    Ballot 2, from tick 6: footway=sidewalk
+      Chapter  Vote              Result
+      alps     footway=sidewalk  confirmed footway=sidewalk by quorum \{alps, baltic, coast}
+      baltic   footway=sidewalk  confirmed footway=sidewalk by quorum \{baltic, coast, delta}
+      coast    footway=sidewalk  confirmed footway=sidewalk by quorum \{baltic, coast, delta}
+      delta    footway=sidewalk  accepted footway=sidewalk by quorum \{alps, coast, delta}, then crashed at tick 12
+      fjords   footway=sidewalk  confirmed footway=sidewalk by quorum \{baltic, coast, delta, fjords}
+      isles    -                 crashed at tick 6
+    4 of 6 confirmed footway=sidewalk. Settled at tick 16, with 0 of 85 messages lost.
+    The crash of fjords at tick 99 came too late to happen.
+
+      Tick  Chapter  Event
+         6  isles    crashed
+         6  alps     voted for footway=sidewalk
+         6  baltic   voted for footway=sidewalk
+         6  coast    voted for footway=sidewalk
+         6  delta    voted for footway=sidewalk
+         6  fjords   voted for footway=sidewalk
+         8  baltic   accepted footway=sidewalk by quorum \{baltic, coast, delta}
+         8  coast    accepted footway=sidewalk by quorum \{alps, coast, delta}
+         8  delta    accepted footway=sidewalk by quorum \{alps, coast, delta}
+        11  alps     accepted footway=sidewalk by quorum \{alps, baltic, coast}
+        11  fjords   accepted footway=sidewalk by quorum \{alps, baltic, coast, fjords}
+        12  delta    crashed
+        12  alps     confirmed footway=sidewalk by quorum \{alps, baltic, coast}
+        13  baltic   confirmed footway=sidewalk by quorum \{baltic, coast, delta}
+        13  coast    confirmed footway=sidewalk by quorum \{baltic, coast, delta}
+        13  fjords   confirmed footway=sidewalk by quorum \{baltic, coast, delta, fjords}
+
+    """
+  expect ratify(
+    six_chapters + questions,
+    "--loss 0 --crash isles@6 --crash delta@12 --crash fjords@99 --trace",
+  ) == CommandResult { stdout }
+}
+
+test "a chapter votes for what it accepted in an earlier ballot" with scenarios {
+  questions = """
+    question Where are sidewalks mapped?
+    proposal footway=sidewalk: alps baltic coast
+    proposal sidewalk:both=yes: delta fjords isles
+    fallback sidewalk:both=yes: alps baltic
+    fallback footway=sidewalk: delta
+    """
+  stdout = """
+    Trust is sound: 6 chapters, and no two quorums are disjoint.
+
+    Question: Where are sidewalks mapped?
+      Chapter  Vote               Result
+      alps     footway=sidewalk   stuck: crashes keep \{alps, baltic, delta} from accepting
+      baltic   footway=sidewalk   stuck: crashes keep \{alps, baltic, delta} from accepting
+      coast    footway=sidewalk   accepted footway=sidewalk by quorum \{alps, baltic, coast}, then crashed at tick 5
+      delta    sidewalk:both=yes  stuck: crashes keep \{alps, baltic, delta} from accepting
+      fjords   sidewalk:both=yes  stuck: crashes keep \{alps, baltic, delta, fjords} from accepting
+      isles    sidewalk:both=yes  accepted footway=sidewalk by blocking set \{coast}, then stuck: each of its quorums has a crashed chapter
+    Nothing was confirmed. Settled at tick 39, with 136 of 215 messages lost.
+
+    No ballot on sidewalk:both=yes: the running chapters can't rule out that quorum \{alps, baltic, coast} voted for footway=sidewalk.
+
+    Ballot 2, from tick 40: footway=sidewalk
+      Chapter  Vote              Result
+      alps     footway=sidewalk  confirmed footway=sidewalk by quorum \{alps, baltic, delta}
+      baltic   footway=sidewalk  confirmed footway=sidewalk by quorum \{alps, baltic, delta}
+      coast    -                 absent
+      delta    footway=sidewalk  confirmed footway=sidewalk by quorum \{alps, baltic, delta}
+      fjords   -                 confirmed footway=sidewalk by quorum \{alps, baltic, delta, fjords}
+      isles    footway=sidewalk  accepted footway=sidewalk by blocking set \{fjords}, then stuck: each of its quorums has a crashed chapter
+    4 of 6 confirmed footway=sidewalk. Settled at tick 109, with 217 of 370 messages lost.
+
+    """
+  expect ratify(six_chapters + questions, "--loss 60 --seed 29 --crash coast@5")
+    == CommandResult { stdout }
+}
+
+test "a fallback for another question's proposal is reported" with scenarios {
+  questions = """
+    question Where are sidewalks mapped?
+    proposal footway=sidewalk: alps baltic
+    proposal sidewalk:both=yes: coast delta
+
+    question How are cobbled streets tagged?
+    proposal surface=sett: alps
+    fallback footway=sidewalk: coast
+    """
+  stderr =
+    "ratify: line 14: footway=sidewalk isn't proposed above this line, under the same question\n"
+  expect ratify("{six_chapters}\n{questions}") == CommandResult { exit_code: 2, stderr }
+}
+
+test "a second fallback for one proposal is reported" with scenarios {
+  questions = """
+    question Where are sidewalks mapped?
+    proposal footway=sidewalk: alps baltic
+    proposal sidewalk:both=yes: coast delta
+    fallback footway=sidewalk: coast
+    fallback sidewalk:both=yes: alps
+    fallback footway=sidewalk: delta
+    """
+  stderr = "ratify: line 13: there's already a fallback for footway=sidewalk\n"
+  expect ratify("{six_chapters}\n{questions}") == CommandResult { exit_code: 2, stderr }
+}
+
 // Runs a random council with random crashes, audits all that's printed, and returns it.
 fn audited_run(seed: Int, loss: Loss) -> Text {
   var rng = random.new(seed)

@@ -1,10 +1,12 @@
 // Puts results into words.
 import unicode
 import ./agenda { Agenda, Question, no_vote }
+import ./ballots { Ballots }
 import ./council { Split }
+import ./doubt { Doubt }
 import ./group { Chapter, Group }
 import ./history { Action }
-import ./node { Acceptance, Confirmation }
+import ./node { Acceptance, Confirmation, Proposal }
 import ./simulation { Run }
 import ./stuck
 
@@ -21,7 +23,23 @@ pub fn approval(agenda: Agenda) -> Text {
   "Trust is sound: {agenda.names.size.with_noun("chapter", "chapters")}, and no two quorums are disjoint.\n"
 }
 
-pub fn results(agenda: Agenda, title: Str, question: Question, run: Run) -> Text {
+pub fn question_heading(title: Str) -> Text { "\nQuestion: {title}\n" }
+
+pub fn ballot_heading(question: Question, proposal: Proposal, ballots: Ballots) -> Text {
+  "\nBallot {ballots.number}, from tick {ballots.latest.start}: {question.proposals[proposal]}\n"
+}
+
+pub fn skipped(agenda: Agenda, question: Question, proposal: Proposal, doubt: Doubt) -> Text {
+  """
+
+    No ballot on {question.proposals[proposal]}: the running chapters can't rule out that quorum {braced(agenda, doubt.quorum)} voted for {question.proposals[doubt.proposal]}.
+
+    """
+}
+
+// The table and the summary of the latest ballot.
+pub fn results(agenda: Agenda, question: Question, ballots: Ballots) -> Text {
+  run = ballots.latest
   var rows: List<List<Text>> = [["Chapter", "Vote", "Result"]]
   for id, name in agenda.names {
     vote = run.federation.nodes[id].stance().vote.map(proposal => question.proposals[proposal])
@@ -29,11 +47,9 @@ pub fn results(agenda: Agenda, title: Str, question: Question, run: Run) -> Text
   }
 
   """
-
-    Question: {title}
     {indented(unicode.format_table(rows, []))}
     {summary(agenda, question, run)} Settled at tick {run.tick}, with {run.lost} of {run.sent} messages lost.
-    {late_crashes(agenda, run)}
+    {if ballots.is_at_last() { late_crashes(agenda, run) } else { "" }}
     """
 }
 
@@ -61,6 +77,7 @@ fn described(agenda: Agenda, question: Question, action: Action) -> Text {
 }
 
 fn result_at(agenda: Agenda, question: Question, run: Run, id: Chapter) -> Text {
+  if run.is_absent(id) { return "absent" }
   ending = match (run.federation.nodes[id].confirmation, run.crashed_at(id)) {
     (some(held), none) => return confirmed(agenda, question, held)
     (some(held), some(tick)) =>
