@@ -237,6 +237,10 @@ test "a random file is read as it was meant" (seed: Int) {
     votes.grow_to(max_chapters, none)
     expect read.proposals == question.proposals
     expect read.votes.map(vote => vote.map(at => read.proposals[at])) == votes
+    expect read.fallbacks.map(line => (read.proposals[line.proposal], line.willing))
+      == question.fallbacks.map(
+        line => (line.proposal, Group.of(line.willing.map(id => Chapter(id))))
+      )
   }
 }
 

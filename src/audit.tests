@@ -1,7 +1,7 @@
 // Checks every line that the command prints, by the model and the file alone. It replays the trace,
 // holding each step to the rules, and then works out what the table of results has to say.
 import ./model
-import ./samples { Question, Sample }
+import ./samples { Fallback, Question, Sample }
 
 pub fn expect_true_rejection(sample: Sample, output: Str) {
   [heading, first_line, second_line] = output.lines() else panic("not three lines: {output}")
@@ -15,23 +15,95 @@ pub fn expect_true_rejection(sample: Sample, output: Str) {
 
 // The output has to come from a run with --trace.
 pub fn expect_true_report(sample: Sample, crash_ticks: [Int?], output: Str) {
-  blocks = output.split_text("\n\n").list()
-  expect blocks.size == 1 + 2 * sample.questions.size
+  var blocks = Blocks { unread: output.split_text("\n\n").map(block => "{block}").reversed() }
   chapters = if sample.names.size == 1 { "1 chapter" } else { "{sample.names.size} chapters" }
-  expect blocks[0] == "Trust is sound: {chapters}, and no two quorums are disjoint."
-  for at, question in sample.questions {
-    var replay = Replay {
-      sample,
-      question,
-      crash_ticks,
-      standings: List.filled(sample.names.size, Standing {}),
+  expect blocks.next() == "Trust is sound: {chapters}, and no two quorums are disjoint."
+  for question in sample.questions {
+    expect_true_ballots(sample, question, crash_ticks, edit blocks)
+  }
+
+  expect blocks.unread.is_empty()
+}
+
+// The parts of the output between blank lines, with the next one last.
+data Blocks { unread: List<Text> }
+
+fn Blocks.next(edit self) -> Text { @unread.pop() else panic("the output ends too soon") }
+
+fn expect_true_ballots(
+  sample: Sample,
+  question: Question,
+  crash_ticks: [Int?],
+  edit blocks: Blocks,
+) {
+  var first = Replay { sample, question, crash_ticks, start: 0 }
+  first.read("Question: {question.title}", edit blocks)
+  var held: List<Replay> = [first]
+  for fallback in question.fallbacks {
+    if held.any(ballot => ballot.is_decided()) { break }
+    rival = question.proposals.first_where(proposal => {
+      proposal != fallback.proposal and held.any(ballot => ballot.leaves_in_doubt(proposal))
+    })
+
+    if rival is some(doubted) {
+      expect_true_skip(held, fallback.proposal, doubted, blocks.next().trim_end())
+      continue
     }
 
-    trace = blocks[2 + 2 * at].lines()
-    expect cells(trace[0]) == ["Tick", "Chapter", "Event"]
-    for line in trace[1..] { replay.follow(line) }
-    replay.expect_results(blocks[1 + 2 * at].lines())
-    replay.expect_finished()
+    start = held[held.size - 1].tick + 1
+    var further = Replay { sample, question: further_question(held, fallback), crash_ticks, start }
+    further.read("Ballot {held.size + 1}, from tick {start}: {fallback.proposal}", edit blocks)
+    held.push(further)
+  }
+
+  for at, ballot in held {
+    expect ballot.after_summary == if at == held.size - 1 { ballot.late_crashes() } else { [] }
+  }
+
+  expect_one_result(held)
+}
+
+// The one proposal of a further ballot, and who votes for it if they're running.
+fn further_question(held: [Replay], fallback: Fallback) -> Question {
+  proposal = fallback.proposal
+  votes = List.filled_by<Text?>(held[0].standings.size, id => {
+    is_for = fallback.willing.has(id)
+      or held[0].standings[id].vote == proposal
+      or held.any(ballot => ballot.acceptors(proposal).has(id))
+    if is_for { proposal } else { none }
+  })
+
+  Question { ..held[0].question, proposals: [proposal], votes }
+}
+
+fn expect_true_skip(held: [Replay], proposal: Str, doubted: Str, line: Str) {
+  cause = held.first_where(ballot => ballot.leaves_in_doubt(doubted)) else panic("not in doubt")
+  quorum = group_in(cause.sample, line)
+  names = quorum.map(id => cause.sample.names[id]).join(", ")
+  expect line
+    == "No ballot on {proposal}: the running chapters can't rule out that quorum \{{names}} voted for {doubted}."
+  expect model.is_least_quorum(cause.sample.slices, quorum, [])
+  expect quorum.all(id => cause.possible_voters(doubted).has(id))
+}
+
+// What must hold of a question's ballots together, whatever the rules for holding them are.
+fn expect_one_result(held: [Replay]) {
+  first = held[0]
+  last = held[held.size - 1]
+  accepted = held.flat_map(ballot => ballot.standings.filter_map(standing => standing.accepted))
+  expect Set.of(accepted).size <= 1
+
+  everyone = model.everyone(first.sample.slices)
+  if last.running() != everyone or first.is_decided() { return }
+  backed = first.question.fallbacks.first_where(line => {
+    backers =
+      everyone.filter(id => line.willing.has(id) or first.question.votes[id] == line.proposal)
+    not model.largest_quorum(first.sample.slices, backers).is_empty()
+  })
+
+  for standing in last.standings {
+    expect standing.accepted == backed?.proposal
+    expect (standing.confirmation is none) == (backed is none)
   }
 }
 
@@ -44,12 +116,35 @@ data Standing {
   crashed_at: Int? = none,
 }
 
+// One ballot. `question` has the proposals that are on it, and the votes that it should get.
 data Replay {
   sample: Sample,
   question: Question,
   crash_ticks: List<Int?>,
-  standings: List<Standing>,
-  tick: Int = 0,
+  start: Int,
+  standings: List<Standing> = [],
+  tick: Int = 0,  // The latest step's, and in the end the tick of settling.
+  after_summary: List<Text> = [],
+}
+
+fn Replay.read(edit self, heading: Str, edit blocks: Blocks) {
+  results = blocks.next()
+  timeline = blocks.next()
+  @tick = @start
+  for id, due in @crash_ticks {
+    @standings.push(Standing { crashed_at: if @is_absent(id) { due } else { none } })
+  }
+
+  trace = timeline.lines()
+  expect cells(trace[0]) == ["Tick", "Chapter", "Event"]
+  for line in trace[1..] { @follow(line) }
+  lines = results.lines()
+  count = @sample.names.size
+  expect lines[0] == heading
+  @expect_table(lines[1..count + 2])
+  @tick = @expect_summary(lines[count + 2])
+  @after_summary = lines[count + 3..].map(line => "{line}")
+  @expect_finished()
 }
 
 fn Replay.follow(edit self, line: Str) {
@@ -67,7 +162,7 @@ fn Replay.follow(edit self, line: Str) {
   expect not @is_down_by(id, tick)
   match event.cut('{').0.words().list() {
     ["voted", "for", proposal] => {
-      expect tick == 0 and @standings[id] == Standing {} and @question.votes[id] == proposal
+      expect tick == @start and @standings[id] == Standing {} and @question.votes[id] == proposal
       @standings[id].vote = proposal
     }
     ["accepted", proposal, "by", "quorum"] => {
@@ -101,15 +196,14 @@ fn Replay.accept(edit self, id: Int, proposal: Str, event: Str) {
   @standings[id].acceptance = event
 }
 
-fn Replay.expect_results(self, lines: [Str]) {
-  count = @sample.names.size
-  expect lines[0] == "Question: {@question.title}"
-  expect cells(lines[1]) == ["Chapter", "Vote", "Result"]
+fn Replay.expect_table(self, lines: [Str]) {
+  expect cells(lines[0]) == ["Chapter", "Vote", "Result"]
   for id, standing in @standings {
-    [name, vote, outcome] = cells(lines[2 + id]) else panic("not a row: {lines[2 + id]}")
+    [name, vote, outcome] = cells(lines[1 + id]) else panic("not a row: {lines[1 + id]}")
     expect name == @sample.names[id] and vote == (standing.vote else "-")
-    expect standing.vote == if @is_down_by(id, 0) { none } else { @question.votes[id] }
+    expect standing.vote == if @is_down_by(id, @start) { none } else { @question.votes[id] }
     expect outcome == match (standing.confirmation, standing.crashed_at, standing.acceptance) {
+      _ if @is_absent(id) => "absent"
       (some(wording), none, _) => wording
       (some(wording), some(tick), _) => "{wording}, then crashed at tick {tick}"
       (none, some(tick), some(wording)) => "{wording}, then crashed at tick {tick}"
@@ -118,12 +212,9 @@ fn Replay.expect_results(self, lines: [Str]) {
       (none, none, none) => "stuck: {@why_stuck(id, outcome)}"
     }
   }
-
-  @expect_summary(lines[count + 2])
-  expect lines[count + 3..].map(line => "{line}") == @late_crashes()
 }
 
-// Each crash that was asked for and isn't in the trace, and so isn't in a row, has a line instead.
+// Each crash that was asked for and is in no trace, and so is in no row, has a line instead.
 fn Replay.late_crashes(self) -> List<Text> {
   @running().filter_map(id => {
     "The crash of {@sample.names[id]} at tick {try @crash_ticks[id]} came too late to happen."
@@ -149,7 +240,8 @@ fn Replay.why_stuck(self, id: Int, outcome: Str) -> Text {
   "crashes keep \{{holdouts.map(peer => @sample.names[peer]).join(", ")}} from accepting"
 }
 
-fn Replay.expect_summary(self, line: Str) {
+// Returns the tick of settling.
+fn Replay.expect_summary(self, line: Str) -> Int {
   (verdict, some(rest)) = line.cut_text(" Settled at tick ") else panic("not a summary: {line}")
   confirmed = @standings.count(standing => standing.confirmation is not none)
   expect verdict
@@ -166,6 +258,8 @@ fn Replay.expect_summary(self, line: Str) {
   for id, standing in @standings {
     expect (standing.crashed_at is not none) == @is_down_by(id, settled)
   }
+
+  settled
 }
 
 // The running chapters have got as far as they can take each other.
@@ -191,6 +285,21 @@ fn Replay.winner(self) -> Text? {
     not model.largest_quorum(@sample.slices, voters).is_empty()
   })
 }
+
+fn Replay.is_decided(self) -> Bool {
+  @standings.any(standing => standing.confirmation is not none)
+}
+
+fn Replay.leaves_in_doubt(self, proposal: Str) -> Bool {
+  @question.proposals.has(proposal)
+    and not model.largest_quorum(@sample.slices, @possible_voters(proposal)).is_empty()
+}
+
+fn Replay.possible_voters(self, proposal: Str) -> List<Int> {
+  @chapters_where(standing => standing.vote == proposal or standing.crashed_at is not none)
+}
+
+fn Replay.is_absent(self, id: Int) -> Bool { @is_down_by(id, @start - 1) }
 
 fn Replay.is_down_by(self, id: Int, tick: Int) -> Bool {
   @crash_ticks[id] is some(due) and due <= tick

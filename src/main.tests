@@ -719,7 +719,8 @@ fn audited_run(seed: Int, loss: Loss) -> Text {
   sample = random_sample(edit rng)
   var options = "--seed {seed} --loss {loss}", crash_ticks = List<Int?>()
   for name in sample.names {
-    tick = if rng.chance(0.2) { rng.below(15) } else { none }
+    var tick: Int? = if rng.chance(0.2) { rng.below(15) } else { none }
+    if tick is none and rng.chance(0.05) { tick = rng.between(15, 50) }  // For further ballots.
     if tick is some(due) { options.add(" --crash {name}@{due}") }
     crash_ticks.push(tick)
   }
@@ -768,6 +769,9 @@ test "the audit meets every kind of line" with scenarios {
     "no quorum voted the same way",
     "crashes keep",
     "came too late to happen",
+    "Ballot 4, from tick",
+    "  absent\n",
+    "No ballot on",
   ] {
     expect printed.contains(wording)
   }

@@ -3,7 +3,14 @@ import random
 import ./model
 
 // `votes` has the proposal that each chapter votes for, if it doesn't abstain.
-pub data Question { title: Text, proposals: List<Text>, votes: List<Text?> }
+pub data Question {
+  title: Text,
+  proposals: List<Text>,
+  votes: List<Text?>,
+  fallbacks: List<Fallback>,
+}
+
+pub data Fallback { proposal: Text, willing: List<Int> }
 
 pub data Sample {
   names: List<Text>,
@@ -23,7 +30,10 @@ pub fn random_sample(edit rng: random.Rng) -> Sample {
   names.truncate(drawn.size)
   var sample = Sample { names, slices: [] }
   for own in drawn { sample.add_chapter(own, edit rng) }
-  for _ in 0..rng.between(1, 3) { sample.add_question(edit rng) }
+  for _ in 0..rng.between(1, 3) { sample.add_question(0.7, edit rng) }
+
+  // This one is usually split, so that its fallbacks are reached.
+  sample.add_question(0.1, edit rng)
   sample
 }
 
@@ -56,14 +66,14 @@ fn picks(pool: [Int], count: Int) -> List<List<Int>> {
   picks(pool[1..], count - 1).map(rest => [first] + rest) + picks(pool[1..], count)
 }
 
-// The votes lean toward one proposal, so that it often has a quorum.
-fn Sample.add_question(edit self, edit rng: random.Rng) {
+// `lean` is how strongly the votes lean toward one proposal, so that it has a quorum.
+fn Sample.add_question(edit self, lean: F64, edit rng: random.Rng) {
   number = @questions.size
   proposals = List.filled_by(rng.between(1, 3), at => "tag:{number}={at}")
   favorite = rng.below(proposals.size)
   var votes = List<Text?>()
   for _ in @names {
-    choice = if rng.chance(0.7) { favorite } else { rng.below(proposals.size + 1) }
+    choice = if rng.chance(lean) { favorite } else { rng.below(proposals.size + 1) }
     votes.push(if choice < proposals.size { proposals[choice] } else { none })
   }
 
@@ -74,7 +84,25 @@ fn Sample.add_question(edit self, edit rng: random.Rng) {
     @text.add("proposal {proposal}: {@spaced(voters)}\n")
   }
 
-  @questions.push(Question { title, proposals, votes })
+  fallbacks = @random_fallbacks(proposals, edit rng)
+  for fallback in fallbacks {
+    @text.add("fallback {fallback.proposal}: {@spaced(fallback.willing)}\n")
+  }
+
+  @questions.push(Question { title, proposals, votes, fallbacks })
+}
+
+fn Sample.random_fallbacks(self, proposals: [Text], edit rng: random.Rng) -> List<Fallback> {
+  var fallbacks = List<Fallback>()
+  for proposal in proposals {
+    if rng.chance(0.3) { continue }
+    support = rng.float()
+    willing = model.everyone(@slices).filter(_ => rng.chance(support))
+    fallbacks.push(Fallback { proposal, willing })
+  }
+
+  rng.shuffle(edit fallbacks)
+  fallbacks
 }
 
 fn Sample.spaced(self, chapters: [Int]) -> Text { chapters.map(id => @names[id]).join(" ") }
