@@ -3,9 +3,9 @@
 # takes about a second, and would take minutes if each line were compared with all those before it.
 set -eu
 
-# Runs the program on the file `in`, and checks that it prints a line that matches.
+# Runs the program on the file `in`, with any options, and checks that it prints a line that matches.
 expect_soon() {
-  timeout 30 "$PROGRAM" in > out || { echo "$1: exit code $?, where 124 is a timeout"; exit 1; }
+  timeout 30 "$PROGRAM" in ${3-} > out || { echo "$1: exit code $?, where 124 is a timeout"; exit 1; }
   grep -q -- "$2" out || { echo "$1: expected '$2'"; exit 1; }
 }
 
@@ -30,3 +30,14 @@ expect_soon 'many questions' '^1 of 1 confirmed last'
   echo a
 } > in
 expect_soon 'many comments and slices' '^Trust is sound: 2 chapters'
+
+{
+  printf 'chapter a: b\nchapter b: a\nquestion Q\n'
+  seq -f 'proposal ref=%06g:' 100000
+  echo 'proposal last: a'
+  seq -f 'fallback ref=%06g:' 100000
+  echo 'fallback last: b'
+} > in
+expect_soon 'many ballots' '^2 of 2 confirmed last'
+expect_soon 'many skipped ballots' '^Ballot 2, from tick 1: last' '--crash b@0'
+expect_soon 'many doubts' '^No ballot on last: .* voted for ref=000001' '--crash a@0 --crash b@0'

@@ -57,6 +57,18 @@ mv out first
 expect_exit 0 "$PROGRAM" largest --loss 99
 cmp first out
 
+# The same council takes 50 fallbacks that are one voter short, and then one that has enough.
+{
+  head -n 10 largest
+  printf 'question Tied\nproposal x: a b c d e\nproposal y: f g h i j\n'
+  seq -f 'proposal z%g:' 50
+  seq -f 'fallback z%g: a b c d e' 50
+  echo 'fallback y: a'
+} > fallbacks
+expect_exit 0 "$PROGRAM" fallbacks --loss 99
+expect_text out 'Ballot 52, from tick'
+expect_text out '10 of 10 confirmed y'
+
 # With four peers to a slice, two groups of five are disjoint quorums.
 sed 's/5 of/4 of/' largest > halves
 expect_exit 1 "$PROGRAM" halves
