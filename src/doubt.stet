@@ -3,7 +3,7 @@
 import ./group { Chapter, Group, group_where }
 import ./node { Proposal }
 import ./simulation { Run }
-import ./trust { has_nobody_to_spare, is_quorum }
+import ./trust { has_nobody_to_spare, is_quorum, is_subset }
 
 // The running chapters can't rule out that the quorum voted for the proposal.
 pub data Doubt { proposal: Proposal, quorum: Group }
@@ -17,32 +17,44 @@ pub spec fn puts_in_doubt(run: Run, group: Group, proposal: Proposal) -> Bool {
   }
 }
 
-// Lists those of the proposals `from..to` that the run leaves in doubt, in the file's order.
-pub fn doubts_after(run: Run, from: Proposal, to: Int) -> List<Doubt> {
-  claim every doubt in result {
+// Each doubt is real, and none of the proposals `from..to` is overlooked.
+pub spec fn are_the_doubts(run: Run, from: Int, to: Int, doubts: [Doubt]) -> Bool {
+  (every doubt in doubts {
     from <= doubt.proposal < to
       and puts_in_doubt(run, doubt.quorum, doubt.proposal)
       and has_nobody_to_spare(run.federation.council.trust, doubt.quorum, Group {})
-  }
-
-  // No proposal is overlooked.
-  claim every proposal: Proposal {
-    every group: Group {
-      if from <= proposal < to and puts_in_doubt(run, group, proposal) {
-        any doubt in result { doubt.proposal == proposal }
+  })
+    and every proposal: Proposal {
+      every group: Group {
+        if from <= proposal < to and puts_in_doubt(run, group, proposal) {
+          any doubt in doubts { doubt.proposal == proposal }
+        }
       }
     }
-  }
+}
+
+// Lists those of the proposals `from..to` that the run leaves in doubt, in the file's order.
+pub fn doubts_after(run: Run, from: Proposal, to: Size) -> List<Doubt> {
+  claim are_the_doubts(run, from, to, result)
 
   trust = run.federation.council.trust
   crashed = group_where(id => not trust.slices[id].is_empty() and not run.running.has(id))
+  prove every id: Chapter {
+    crashed.has(id) == (not trust.slices[id].is_empty() and not run.running.has(id))
+  }
 
   // At most ten proposals have voters, and this one search does for all the rest.
   among_crashed = trust.find_quorum(crashed)
   var doubts = List<Doubt>()
   for proposal in from..to {
-    possible_voters =
-      group_where(id => crashed.has(id) or run.federation.nodes[id].stance().vote == proposal)
+    invariant are_the_doubts(run, from, proposal, doubts)
+
+    possible_voters = with_voters(crashed, run, proposal)
+    prove every group: Group {
+      puts_in_doubt(run, group, proposal)
+        == (is_quorum(trust, group) and is_subset(group, possible_voters))
+    }
+
     found = if possible_voters == crashed {
       among_crashed
     } else {
@@ -53,4 +65,12 @@ pub fn doubts_after(run: Run, from: Proposal, to: Int) -> List<Doubt> {
   }
 
   doubts
+}
+
+fn with_voters(group: Group, run: Run, proposal: Proposal) -> Group {
+  claim every id: Chapter {
+    result.has(id) == (group.has(id) or run.federation.nodes[id].stance().vote == proposal)
+  }
+
+  group_where(id => group.has(id) or run.federation.nodes[id].stance().vote == proposal)
 }
