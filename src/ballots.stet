@@ -1,12 +1,16 @@
 // Takes a question through its ballots: the vote on all of its proposals, and then each fallback in
 // turn until some chapter has confirmed. Only the latest ballot is kept, since there may be many.
+part proofs/ballots
+
 import random
 import ./agenda { Fallback, Question }
 import ./council { Council }
-import ./doubt { Doubt, doubts_after }
-import ./group { max_chapters }
+import ./doubt { Doubt, are_the_doubts, doubts_after, puts_in_doubt }
+import ./group { Chapter, Group, max_chapters }
 import ./node { Proposal, Votes }
-import ./simulation { Faults, Run }
+import ./progress { only_the_winner_is_accepted }
+import ./simulation { Faults, Run, is_up, knows_who_is_up }
+import ./trust { has_nobody_to_spare, is_quorum }
 
 pub type Ballots {
   pub readonly latest: Run,
@@ -16,8 +20,51 @@ pub type Ballots {
   doubts: List<Doubt>,
   fallbacks: List<Fallback>,
   taken: Size = 0,  // How many of the fallbacks have been held or skipped.
-  faults: Faults,
   rng: random.Rng,  // Each ballot starts from this same state.
+}
+  // No two different proposals are ever accepted or confirmed: `accepted` has each ballot's
+  // results, never loses one, and has only one proposal.
+  claim every id: Chapter { has_results_of(@accepted, @latest, id) }
+  claim every method {
+    every id: Chapter {
+      (old @accepted)[id] is none or @accepted[id] == (old @accepted)[id]
+    }
+  }
+  claim agree(@accepted)
+  // That's because whatever has been accepted is in doubt, which keeps its rivals off the ballot.
+  claim if not @fallbacks.is_empty() { are_in_doubt(@accepted, @doubts) }
+  claim every doubt in @doubts {
+    is_quorum(@latest.federation.council.trust, doubt.quorum)
+      and has_nobody_to_spare(@latest.federation.council.trust, doubt.quorum, Group {})
+  }
+  claim @taken <= @fallbacks.size and @latest.tick >= 0 and knows_who_is_up(@latest)
+  claim every method {
+    @latest.federation.council == old @latest.federation.council
+      and @latest.faults == old @latest.faults
+      and @first_votes == old @first_votes
+      and @fallbacks == old @fallbacks
+  }
+
+spec fn has_results_of(accepted: Votes, run: Run, id: Chapter) -> Bool {
+  node = run.federation.nodes[id]
+  (if node.stance().accepted is some(proposal) { accepted[id] == proposal })
+    and (if node.confirmation is some(held) { accepted[id] == held.proposal })
+}
+
+spec fn agree(accepted: Votes) -> Bool {
+  every one: Chapter {
+    every other: Chapter {
+      if accepted[one] is some(first) and accepted[other] is some(second) { first == second }
+    }
+  }
+}
+
+spec fn are_in_doubt(accepted: Votes, doubts: [Doubt]) -> Bool {
+  every id: Chapter {
+    if accepted[id] is some(proposal) {
+      any doubt in doubts { doubt.proposal == proposal }
+    }
+  }
 }
 
 // What became of the fallback for a proposal.
@@ -30,6 +77,14 @@ pub fn Ballots.new(
   faults: Faults,
   rng: random.Rng,
 ) -> Ballots {
+  // The file's reader sees to this.
+  require question.votes.all(
+    vote => vote is none or (vote is some(cast) and cast < question.proposals.size)
+  )
+  claim result.latest.federation.council == council and result.latest.faults == faults
+  claim result.first_votes == question.votes and result.fallbacks == question.fallbacks
+  claim result.taken == 0 and result.latest.start == 0
+
   first = simulation.run(council, question.votes, faults, rng)
   doubts: List<Doubt> = if question.fallbacks.is_empty() {
     []
@@ -37,6 +92,7 @@ pub fn Ballots.new(
     doubts_after(first, 0, question.proposals.size)
   }
 
+  proof acceptances_agree_and_leave_doubt(first)
   accepted = with_acceptances([none; max_chapters], first)
   Ballots {
     latest: first,
@@ -44,13 +100,27 @@ pub fn Ballots.new(
     accepted,
     doubts,
     fallbacks: question.fallbacks,
-    faults,
     rng,
   }
 }
 
 // Holds a ballot on the next fallback, or skips it. Returns none once the question is over.
 pub fn Ballots.take_fallback(edit self) -> Turn? {
+  // A skipped ballot is put down to another proposal, and a quorum with nobody to spare.
+  claim if result is some(:skipped(proposal, doubt)) {
+    doubt.proposal != proposal
+      and @doubts.has(doubt)
+      and is_quorum(@latest.federation.council.trust, doubt.quorum)
+      and has_nobody_to_spare(@latest.federation.council.trust, doubt.quorum, Group {})
+  }
+
+  // Each ballot begins on the tick after the last one settled, so no crash falls between two.
+  claim if result is some(:held(_)) {
+    @latest.start == old @latest.tick + 1
+  } else {
+    identical(@latest, old @latest)
+  }
+
   if @is_decided() { return none }
   fallback = try @fallbacks.get(@taken)
   proposal = fallback.proposal
@@ -59,10 +129,18 @@ pub fn Ballots.take_fallback(edit self) -> Turn? {
     return :skipped(proposal, doubt)
   }
 
-  next =
-    simulation.run(@latest.federation.council, @votes_on(fallback), @faults, @rng, @latest.tick + 1)
-  @doubts += doubts_after(next, proposal, proposal + 1)
-  @accepted = with_acceptances(@accepted, next)
+  next = simulation.run(
+    @latest.federation.council,
+    @votes_on(fallback),
+    @latest.faults,
+    @rng,
+    @latest.tick + 1,
+  )
+  found = doubts_after(next, proposal, proposal + 1)
+  accepted = with_acceptances(@accepted, next)
+  proof a_safe_ballot_keeps_one_result(self, proposal, next, found, accepted)
+  @doubts += found
+  @accepted = accepted
   @latest = next
   @number += 1
   @taken += 1
@@ -86,6 +164,17 @@ fn Ballots.doubt_against(self, proposal: Proposal) -> Doubt? {
 }
 
 fn Ballots.votes_on(self, fallback: Fallback) -> Votes {
+  claim every id: Chapter {
+    result[id]
+      == if fallback.willing.has(id)
+          or @first_votes[id] == fallback.proposal
+          or @accepted[id] == fallback.proposal {
+            fallback.proposal
+          } else {
+            none
+          }
+  }
+
   var votes: Votes = [none; max_chapters]
   for id in 0..max_chapters {
     if fallback.willing.has(id)
@@ -99,6 +188,10 @@ fn Ballots.votes_on(self, fallback: Fallback) -> Votes {
 }
 
 fn with_acceptances(earlier: Votes, run: Run) -> Votes {
+  claim every id: Chapter {
+    result[id] == (run.federation.nodes[id].stance().accepted else earlier[id])
+  }
+
   var accepted = copy earlier
   for id in 0..max_chapters {
     if run.federation.nodes[id].stance().accepted is some(proposal) { accepted[id] = proposal }

@@ -32,8 +32,8 @@ pub type Run {
   pub readonly tick: Int,
   pub readonly sent: Int = 0,
   pub readonly lost: Int = 0,
+  pub readonly faults: Faults,
   chapters: List<Chapter>,
-  faults: Faults,
   rng: random.Rng,
 }
   claim @history.trust == @federation.council.trust
@@ -61,11 +61,11 @@ spec fn is_recorded(events: [Event], id: Chapter, node: Node) -> Bool {
 }
 
 // The chapter exists, and hasn't crashed in this tick or an earlier one.
-spec fn is_up(trust: Trust, faults: Faults, id: Chapter, tick: Int) -> Bool {
+pub spec fn is_up(trust: Trust, faults: Faults, id: Chapter, tick: Int) -> Bool {
   not trust.slices[id].is_empty() and not (faults.crash_ticks[id] is some(due) and 0 <= due <= tick)
 }
 
-spec fn knows_who_is_up(run: Run) -> Bool {
+pub spec fn knows_who_is_up(run: Run) -> Bool {
   every id: Chapter {
     run.running.has(id) == is_up(run.federation.council.trust, run.faults, id, run.tick)
   }
