@@ -8,9 +8,12 @@ import ./council { Council }
 import ./doubt { Doubt, are_the_doubts, doubts_after, puts_in_doubt }
 import ./group { Chapter, Group, max_chapters }
 import ./node { Proposal, Votes }
-import ./progress { only_the_winner_is_accepted }
-import ./simulation { Faults, Run, is_up, knows_who_is_up }
-import ./trust { has_nobody_to_spare, is_quorum }
+import ./progress { have_confirmed, is_everyone, only_the_winner_is_accepted }
+import ./simulation {
+  Faults, Run, has_a_quorums_votes, has_only_voted_results, have_confirmed_any_winner, is_up,
+  knows_who_is_up,
+}
+import ./trust { Trust, has_nobody_to_spare, is_quorum }
 
 pub type Ballots {
   pub readonly latest: Run,
@@ -36,6 +39,17 @@ pub type Ballots {
   claim every doubt in @doubts {
     is_quorum(@latest.federation.council.trust, doubt.quorum)
       and has_nobody_to_spare(@latest.federation.council.trust, doubt.quorum, Group {})
+  }
+  // Until somebody crashes, only the lack of a quorum's backing keeps a fallback from winning.
+  claim if has_no_crash(@latest) {
+    if has_a_confirmation(@latest) {
+      @taken == 0
+        or (is_first_backed(@latest.federation.council.trust, @first_votes, @fallbacks, @taken - 1)
+          and have_confirmed(@latest.federation, @latest.running, @fallbacks[@taken - 1].proposal))
+    } else {
+      is_clean_slate(@accepted, @doubts)
+        and are_unbacked(@latest.federation.council.trust, @first_votes, @fallbacks, @taken)
+    }
   }
   claim @taken <= @fallbacks.size and @latest.tick >= 0 and knows_who_is_up(@latest)
   claim every method {
@@ -67,6 +81,52 @@ spec fn are_in_doubt(accepted: Votes, doubts: [Doubt]) -> Bool {
   }
 }
 
+spec fn has_no_crash(run: Run) -> Bool { is_everyone(run.federation.council.trust, run.running) }
+
+spec fn has_a_confirmation(run: Run) -> Bool {
+  any id: Chapter { run.federation.nodes[id].confirmation is not none }
+}
+
+spec fn is_clean_slate(accepted: Votes, doubts: [Doubt]) -> Bool {
+  doubts.is_empty() and every id: Chapter { accepted[id] is none }
+}
+
+// A whole quorum voted for the fallback's proposal in ballot 1, or would settle for it.
+spec fn is_backed(trust: Trust, first_votes: Votes, fallback: Fallback) -> Bool {
+  any quorum: Group {
+    is_quorum(trust, quorum) and every member: Chapter {
+      if quorum.has(member) {
+        fallback.willing.has(member) or first_votes[member] == fallback.proposal
+      }
+    }
+  }
+}
+
+spec fn are_unbacked(trust: Trust, first_votes: Votes, fallbacks: [Fallback], count: Int) -> Bool {
+  every at, fallback in fallbacks {
+    if at < count { not is_backed(trust, first_votes, fallback) }
+  }
+}
+
+spec fn is_first_backed(trust: Trust, first_votes: Votes, fallbacks: [Fallback], at: Int) -> Bool {
+  fallbacks.get(at) is some(fallback)
+    and is_backed(trust, first_votes, fallback)
+    and are_unbacked(trust, first_votes, fallbacks, at)
+}
+
+// A chapter votes for a fallback if it's on the line, voted for the proposal in ballot 1, or has
+// accepted it.
+spec fn vote_on(ballots: Ballots, fallback: Fallback, id: Chapter) -> Proposal? {
+  proposal = fallback.proposal
+  if fallback.willing.has(id)
+      or ballots.first_votes[id] == proposal
+      or ballots.accepted[id] == proposal {
+    proposal
+  } else {
+    none
+  }
+}
+
 // What became of the fallback for a proposal.
 pub type Turn = held(Proposal) | skipped(Proposal, Doubt)
 
@@ -93,6 +153,7 @@ pub fn Ballots.new(
   }
 
   proof acceptances_agree_and_leave_doubt(first)
+  proof with_no_crash_a_stuck_ballot_leaves_nothing(first, question.votes)
   accepted = with_acceptances([none; max_chapters], first)
   Ballots {
     latest: first,
@@ -106,6 +167,26 @@ pub fn Ballots.new(
 
 // Holds a ballot on the next fallback, or skips it. Returns none once the question is over.
 pub fn Ballots.take_fallback(edit self) -> Turn? {
+  // The fallbacks are taken in order, until some chapter has confirmed.
+  claim (result is none) == (has_a_confirmation(old @latest) or old @taken == @fallbacks.size)
+  claim match result {
+    none => identical(self, old self)
+    some(:held(proposal) | :skipped(proposal, _)) =>
+      @taken == old @taken + 1 and proposal == @fallbacks[old @taken].proposal
+  }
+
+  // If nobody crashes and ballot 1 is stuck, every chapter ends up confirming the first fallback
+  // that a whole quorum backs.
+  claim if result is none
+      and has_no_crash(@latest)
+      and (@taken > 0 or not has_a_confirmation(@latest)) {
+    every at, fallback in @fallbacks {
+      if is_first_backed(@latest.federation.council.trust, @first_votes, @fallbacks, at) {
+        have_confirmed(@latest.federation, @latest.running, fallback.proposal)
+      }
+    }
+  }
+
   // A skipped ballot is put down to another proposal, and a quorum with nobody to spare.
   claim if result is some(:skipped(proposal, doubt)) {
     doubt.proposal != proposal
@@ -129,16 +210,12 @@ pub fn Ballots.take_fallback(edit self) -> Turn? {
     return :skipped(proposal, doubt)
   }
 
-  next = simulation.run(
-    @latest.federation.council,
-    @votes_on(fallback),
-    @latest.faults,
-    @rng,
-    @latest.tick + 1,
-  )
+  votes = @votes_on(fallback)
+  next = simulation.run(@latest.federation.council, votes, @latest.faults, @rng, @latest.tick + 1)
   found = doubts_after(next, proposal, proposal + 1)
   accepted = with_acceptances(@accepted, next)
   proof a_safe_ballot_keeps_one_result(self, proposal, next, found, accepted)
+  proof with_no_crash_backing_decides(self, fallback, votes, next, found)
   @doubts += found
   @accepted = accepted
   @latest = next
@@ -154,6 +231,8 @@ pub fn Ballots.is_at_last(self) -> Bool {
 }
 
 fn Ballots.is_decided(self) -> Bool {
+  claim result == has_a_confirmation(@latest)
+
   @latest.federation.nodes.any(node => node.confirmation is not none)
 }
 
@@ -164,16 +243,7 @@ fn Ballots.doubt_against(self, proposal: Proposal) -> Doubt? {
 }
 
 fn Ballots.votes_on(self, fallback: Fallback) -> Votes {
-  claim every id: Chapter {
-    result[id]
-      == if fallback.willing.has(id)
-          or @first_votes[id] == fallback.proposal
-          or @accepted[id] == fallback.proposal {
-            fallback.proposal
-          } else {
-            none
-          }
-  }
+  claim every id: Chapter { result[id] == vote_on(self, fallback, id) }
 
   var votes: Votes = [none; max_chapters]
   for id in 0..max_chapters {

@@ -92,14 +92,14 @@ spec fn accounts_for_crash(run: Run, id: Chapter, asked: Int?) -> Bool {
   }
 }
 
-spec fn has_only_voted_results(federation: Federation, votes: Votes, id: Chapter) -> Bool {
+pub spec fn has_only_voted_results(federation: Federation, votes: Votes, id: Chapter) -> Bool {
   trust = federation.council.trust
   node = federation.nodes[id]
   (if node.stance().accepted is some(proposal) { has_a_quorums_votes(trust, votes, proposal) })
     and (if node.confirmation is some(held) { has_a_quorums_votes(trust, votes, held.proposal) })
 }
 
-spec fn have_confirmed_any_winner(federation: Federation, group: Group, votes: Votes) -> Bool {
+pub spec fn have_confirmed_any_winner(federation: Federation, group: Group, votes: Votes) -> Bool {
   every proposal: Proposal {
     if has_a_quorums_votes(federation.council.trust, votes, proposal) {
       have_confirmed(federation, group, proposal)
@@ -107,7 +107,7 @@ spec fn have_confirmed_any_winner(federation: Federation, group: Group, votes: V
   }
 }
 
-spec fn has_a_quorums_votes(trust: Trust, votes: Votes, proposal: Proposal) -> Bool {
+pub spec fn has_a_quorums_votes(trust: Trust, votes: Votes, proposal: Proposal) -> Bool {
   any quorum: Group {
     is_quorum(trust, quorum) and every member: Chapter {
       if quorum.has(member) { votes[member] == proposal }

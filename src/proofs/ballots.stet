@@ -49,3 +49,69 @@ proof fn a_safe_ballot_keeps_one_result(
     if accepted[id] is some(made) { made == proposal }
   }
 }
+
+// What simulation.run says of the votes that it was given.
+spec fn ran_on(run: Run, votes: Votes) -> Bool {
+  (every id: Chapter { has_only_voted_results(run.federation, votes, id) })
+    and (every id: Chapter {
+      if run.federation.nodes[id].stance().vote is some(cast) { votes[id] == cast }
+    })
+    and if has_no_crash(run) {
+      have_confirmed_any_winner(run.federation, run.running, votes)
+    }
+}
+
+// An acceptance or a doubt would take a quorum's votes, and then everyone would have confirmed.
+proof fn with_no_crash_a_stuck_ballot_leaves_nothing(run: Run, votes: Votes) {
+  require ran_on(run, votes)
+  claim if has_no_crash(run) and not has_a_confirmation(run) {
+    (every id: Chapter { run.federation.nodes[id].stance().accepted is none })
+      and every proposal: Proposal {
+        every group: Group { not puts_in_doubt(run, group, proposal) }
+      }
+  }
+
+  if not has_no_crash(run) or has_a_confirmation(run) { return }
+  prove every proposal: Proposal {
+    not has_a_quorums_votes(run.federation.council.trust, votes, proposal)
+  }
+}
+
+proof fn with_no_crash_backing_decides(
+  before: Ballots,
+  fallback: Fallback,
+  votes: Votes,
+  next: Run,
+  found: [Doubt],
+) {
+  require not has_a_confirmation(before.latest)
+  require next.federation.council == before.latest.federation.council
+  require next.faults == before.latest.faults and next.tick > before.latest.tick
+  require knows_who_is_up(next), ran_on(next, votes)
+  require every id: Chapter { votes[id] == vote_on(before, fallback, id) }
+  require are_the_doubts(next, fallback.proposal, fallback.proposal + 1, found)
+  claim if has_no_crash(next) {
+    has_no_crash(before.latest)
+      and if is_backed(next.federation.council.trust, before.first_votes, fallback) {
+        has_a_confirmation(next)
+          and have_confirmed(next.federation, next.running, fallback.proposal)
+      } else {
+        not has_a_confirmation(next)
+          and found.is_empty()
+          and every id: Chapter { next.federation.nodes[id].stance().accepted is none }
+      }
+  }
+
+  if not has_no_crash(next) { return }
+  trust = next.federation.council.trust
+  prove has_no_crash(before.latest)
+  prove every id: Chapter { before.accepted[id] is none }
+  with_no_crash_a_stuck_ballot_leaves_nothing(next, votes)
+  if is_backed(trust, before.first_votes, fallback) {
+    prove has_a_quorums_votes(trust, votes, fallback.proposal)
+  } else {
+    prove every proposal: Proposal { not has_a_quorums_votes(trust, votes, proposal) }
+    prove not has_a_confirmation(next)
+    if found.first() is some(doubt) { prove puts_in_doubt(next, doubt.quorum, doubt.proposal) }
+  }
+}
