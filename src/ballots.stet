@@ -144,6 +144,9 @@ pub fn Ballots.new(
   claim result.latest.federation.council == council and result.latest.faults == faults
   claim result.first_votes == question.votes and result.fallbacks == question.fallbacks
   claim result.taken == 0 and result.latest.start == 0
+  claim if not question.fallbacks.is_empty() {
+    are_the_doubts(result.latest, 0, question.proposals.size, result.doubts)
+  }
 
   first = simulation.run(council, question.votes, faults, rng)
   doubts: List<Doubt> = if question.fallbacks.is_empty() {
@@ -197,9 +200,41 @@ pub fn Ballots.take_fallback(edit self) -> Turn? {
 
   // Each ballot begins on the tick after the last one settled, so no crash falls between two.
   claim if result is some(:held(_)) {
-    @latest.start == old @latest.tick + 1
+    @latest.start == old @latest.tick + 1 and @number == old @number + 1
   } else {
-    identical(@latest, old @latest)
+    identical(@latest, old @latest) and @number == old @number and @doubts == old @doubts
+  }
+
+  // Those that crashed earlier are absent, and the rest vote by the rule unless they crash at once.
+  claim if result is some(:held(_)) {
+    trust = @latest.federation.council.trust
+    every id: Chapter {
+      if not trust.slices[id].is_empty() {
+        @latest.is_absent(id) == not (old @latest).running.has(id)
+          and @latest.federation.nodes[id].stance().vote
+            == if is_up(trust, @latest.faults, id, @latest.start) {
+              vote_on(old self, @fallbacks[old @taken], id)
+            } else {
+              none
+            }
+      }
+    }
+  }
+
+  // A ballot is only held if no other proposal is in doubt, and it only adds a doubt about its own.
+  claim if result is some(:held(proposal)) {
+    known = (old @doubts).size
+    (every doubt in old @doubts { doubt.proposal == proposal })
+      and known <= @doubts.size
+      and @doubts[..known] == old @doubts
+      and are_the_doubts(@latest, proposal, proposal + 1, @doubts[known..])
+  }
+
+  // The ballot that's called the last really is, so a crash that's called late never happens.
+  claim if (old self).is_at_last() {
+    @is_at_last() and result is not some(:held(_))
+  } else {
+    result is some(:held(_)) or (result is not none and not @is_at_last())
   }
 
   if @is_decided() { return none }
@@ -217,6 +252,7 @@ pub fn Ballots.take_fallback(edit self) -> Turn? {
   proof a_safe_ballot_keeps_one_result(self, proposal, next, found, accepted)
   proof with_no_crash_backing_decides(self, fallback, votes, next, found)
   @doubts += found
+  prove @doubts[(old @doubts).size..] == found
   @accepted = accepted
   @latest = next
   @number += 1
