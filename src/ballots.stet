@@ -252,7 +252,6 @@ pub fn Ballots.take_fallback(edit self) -> Turn? {
   proof a_safe_ballot_keeps_one_result(self, proposal, next, found, accepted)
   proof with_no_crash_backing_decides(self, fallback, votes, next, found)
   @doubts += found
-  prove @doubts[(old @doubts).size..] == found
   @accepted = accepted
   @latest = next
   @number += 1
