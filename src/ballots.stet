@@ -143,7 +143,12 @@ pub fn Ballots.new(
   )
   claim result.latest.federation.council == council and result.latest.faults == faults
   claim result.first_votes == question.votes and result.fallbacks == question.fallbacks
-  claim result.taken == 0 and result.latest.start == 0
+  claim result.taken == 0 and result.number == 1 and result.latest.start == 0
+  claim every id: Chapter {
+    result.latest.federation.nodes[id].stance().vote
+      == if is_up(council.trust, faults, id, 0) { question.votes[id] } else { none }
+  }
+
   claim if not question.fallbacks.is_empty() {
     are_the_doubts(result.latest, 0, question.proposals.size, result.doubts)
   }
