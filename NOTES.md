@@ -27,21 +27,21 @@ None.
 - Only proposals under one question contradict each other, so two questions may list the same
   proposal. Titles that differ by case, or by a look-alike letter, are different questions.
 - Each question starts afresh, from tick 0, with the same loss and crashes.
-- Until some chapter has confirmed, even one that then crashed, a question's fallback lines are taken
-  in the file's order, each as a ballot on its proposal alone. After that they print nothing.
+- Until some chapter has confirmed, even one that then crashed, a question's fallback lines are
+  taken in the file's order, each as a ballot on its proposal alone. After that they print nothing.
 - In a further ballot, a running chapter votes if it's on the line, voted for the proposal in ballot
   1, or accepted it in an earlier ballot. The others abstain.
 - A further ballot begins on the tick after the last one settled. It runs as the question's first
-  would with the same seed, votes and crashes, only that much later. Nothing heard or accepted, and no
-  message, carries over. Its table, summary, counts and trace tell of it alone.
-- When a ballot settles, a proposal on it is in doubt if its voters there, with every chapter crashed
-  by then, contain a quorum. All of a question's proposals are on ballot 1, even those with no voters.
-  A later crash doesn't reopen an earlier ballot, and a doubt lasts for the question.
-- A fallback is skipped if any other proposal is in doubt, and takes no number and no ticks. Its line
-  names the first such proposal in the file, and a quorum from the first ballot that put it in doubt,
-  with nobody to spare.
-- A chapter that crashed in an earlier ballot has `-` as its vote and `absent` as its result, and isn't
-  in the trace. One that crashes at a ballot's first tick crashed in that ballot.
+  would with the same seed, votes and crashes, only that much later. Nothing heard or accepted, and
+  no message, carries over. Its table, summary, counts and trace tell of it alone.
+- When a ballot settles, a proposal on it is in doubt if its voters there, with every chapter
+  crashed by then, contain a quorum. All of a question's proposals are on ballot 1, even those with
+  no voters. A later crash doesn't reopen an earlier ballot, and a doubt lasts for the question.
+- A fallback is skipped if any other proposal is in doubt, and takes no number and no ticks. Its
+  line names the first such proposal in the file, and a quorum from the first ballot that put it in
+  doubt, with nobody to spare.
+- A chapter that crashed in an earlier ballot has `-` as its vote and `absent` as its result, and
+  isn't in the trace. One that crashes at a ballot's first tick crashed in that ballot.
 - A crash is for good. What the chapter sent before it may still arrive, and what it had confirmed
   still counts.
 - A crash that's due after a question's last ballot has settled gets a line that says it came too
@@ -55,8 +55,8 @@ None.
   report different ones for one result.
 - A blocking set starts as the chapters that the node had heard accept. From the last in the file to
   the first, each is left out if the rest still have a member in every one of the node's slices.
-- The row of a chapter that accepted, and then was stuck or crashed with nothing confirmed, gives the
-  acceptance in the trace's words, with the trace's group.
+- The row of a chapter that accepted, and then was stuck or crashed with nothing confirmed, gives
+  the acceptance in the trace's words, with the trace's group.
 - A chapter's name is one word, with no digit at its start and no `:`, `|` or `@`. It has to be
   typed the same way wherever it's used.
 - Two chapters, two questions, or two proposals under one question can't have names that differ only
@@ -67,8 +67,8 @@ None.
 - A line that begins with an unknown word is blamed before any unknown chapter is.
 - A chapter that needs nobody else lists itself as a slice. An empty slice is a mistake.
 - A chapter may abstain, and a proposal may have no voters. Voting twice on a question is a mistake.
-- A fallback names a proposal that's listed above it under the same question, typed the same way. Any
-  other name is a mistake, and so is a second fallback for one proposal. The line may list nobody, and
-  a chapter may be on several.
+- A fallback names a proposal that's listed above it under the same question, typed the same way.
+  Any other name is a mistake, and so is a second fallback for one proposal. The line may list
+  nobody, and a chapter may be on several.
 - A file with no questions just has its trust checked.
 - A rejection is printed on standard output, as other results are.

@@ -9,6 +9,8 @@ voters. Each chapter lists its *slices*, the sets of peers whose agreement would
    *blocking set*, with a member in each of its slices, has accepted it;
 3. **confirms** the proposal once a quorum that it's in has accepted it.
 
+If nobody confirms, the question's *fallbacks* get [further ballots](#further-ballots).
+
 ## Running it
 
     stet build -o tmp/ratify
@@ -45,7 +47,7 @@ The last is rejected, and shows two quorums that share no chapter.
 | Option | What it does |
 |-|-|
 | `--loss PERCENT` | Loses 0 to 99% of the messages, and 20% by default. The rest take 1 to 5 ticks. |
-| `--crash CHAPTER@TICK` | Stops a chapter for good, as that tick begins. Votes are cast in tick 0. Can be repeated. |
+| `--crash CHAPTER@TICK` | Stops a chapter for good, as that tick begins. Votes are cast in a ballot's first tick. Can be repeated. |
 | `--seed N` | Chooses which messages are lost or late. It's 1 by default. |
 | `--trace` | Also lists each vote, acceptance, confirmation and crash, with the group behind it. |
 
@@ -54,11 +56,12 @@ A chapter that accepted a proposal and got no further has the group behind that 
     accepted surface=sett by blocking set {fjords}, then stuck: each of its quorums has a crashed chapter
     accepted ford=yes by quorum {alps, baltic}, then crashed at tick 6
 
-A crash that's due after a question has settled doesn't happen there, and a line says so:
+A crash that's due after a question's last ballot has settled doesn't happen there, and a line says
+so:
 
     The crash of coast at tick 25 came too late to happen.
 
-Nodes keep repeating themselves, and a run ends only when no message could help. So loss slows a
+Nodes keep repeating themselves, and a ballot ends only when no message could help. So loss slows a
 vote down, but only a crash or the lack of a quorum's votes leaves it stuck.
 
 The exit code is 0 after a vote, even a stuck one, 1 if the trust is rejected, 2 for a mistake in
@@ -76,11 +79,42 @@ ends it quietly with 141.
     question How are cobbled streets tagged?
     proposal surface=sett: alps baltic coast
     proposal surface=cobblestone: delta
+    fallback surface=sett: delta
 
 `|` separates slices, so alps is convinced by baltic and coast together, or by delta alone.
 `2 of …` is short for each way to pick two. A chapter is always in its own slices. A proposal lists
 the chapters that vote for it, and contradicts the other proposals under its question. Its name
 ends at the first colon that's followed by a space or ends the line, so `name:fr` is a whole name.
+
+A fallback is written like a proposal, and lists the chapters that would settle for it. It names a
+proposal that's above it under the same question, typed the same way, which may be a compromise with
+no voters. A proposal can have only one.
+
+## Further ballots
+
+The vote on all of a question's proposals is ballot 1. Until some chapter has confirmed, each
+fallback in turn gets a ballot on its proposal alone. A running chapter votes for it if it's on the
+line, voted for it in ballot 1 or accepted it earlier. With `fallback footway=sidewalk: coast delta`
+at the end of examples/council.txt, the stuck vote above is followed by:
+
+    Ballot 2, from tick 10: footway=sidewalk
+      Chapter  Vote              Result
+      alps     footway=sidewalk  confirmed footway=sidewalk by quorum {alps, coast, delta}
+      baltic   footway=sidewalk  confirmed footway=sidewalk by quorum {alps, baltic, coast}
+      coast    footway=sidewalk  confirmed footway=sidewalk by quorum {baltic, coast, delta}
+      delta    footway=sidewalk  confirmed footway=sidewalk by quorum {alps, coast, delta}
+      fjords   footway=sidewalk  confirmed footway=sidewalk by quorum {alps, baltic, coast, fjords}
+      isles    footway=sidewalk  confirmed footway=sidewalk by quorum {alps, baltic, coast, fjords, isles}
+    6 of 6 confirmed footway=sidewalk. Settled at tick 22, with 21 of 120 messages lost.
+
+The ticks count on, but the chapters start each ballot with nothing heard or accepted. One that
+crashed in an earlier ballot is shown as `absent`.
+
+A crashed chapter may have confirmed something that nobody heard of. So a ballot leaves a proposal
+*in doubt* if its voters, with all the chapters that have crashed so far, contain a quorum. From
+then on, the fallbacks for any other proposal are skipped:
+
+    No ballot on sidewalk:both=yes: the running chapters can't rule out that quorum {alps, baltic, delta} voted for footway=sidewalk.
 
 ## What's proved
 
@@ -89,8 +123,20 @@ For all slices and votes, and any order in which messages arrive or are lost and
 - Trust is rejected exactly when it has two disjoint quorums, and the two that come with the
   rejection are such a pair, with nobody to spare. A vote can only be held under trust that has
   passed.
-- Two chapters never confirm different proposals on one question.
-- Each chapter casts the vote that the run was given for it, unless it's down from tick 0. Nothing
+- Across all of a question's ballots, no two different proposals are ever accepted or confirmed.
+- If nobody crashes and ballot 1 is stuck, every chapter confirms the first fallback that a whole
+  quorum voted for or would settle for, if there is one.
+- Fallbacks are taken in order, until some chapter has confirmed. One is skipped exactly when
+  another proposal is in doubt. The quorum that's given for that put the proposal in doubt, contains
+  a full slice for each of its members, and has nobody to spare.
+- A further ballot begins on the tick after the last one settled. The chapters that crashed earlier
+  are absent, and the rest are given a vote just if they're on the line, voted for the proposal in
+  ballot 1 or accepted it earlier.
+- A ballot is taken to be its question's last exactly when no other follows it.
+
+And within each ballot:
+
+- Each chapter casts the vote that it was given, unless it's down from the first tick. Nothing
   is accepted or confirmed unless a whole quorum was given that vote.
 - A quorum behind an acceptance or a confirmation contains a full slice for each of its members, and
   has the chapter in it, with nobody else to spare. For an acceptance, each member had already voted
@@ -103,43 +149,50 @@ For all slices and votes, and any order in which messages arrive or are lost and
 - No chapter takes back or changes a vote, an acceptance or a confirmation.
 - A chapter crashes only at its chosen tick, and from that tick on it doesn't vote, accept or
   confirm.
-- Each crash that a run is given counts as having happened if it was due by the tick of settling, and
-  otherwise as too late. None counts as both, and no other crash counts as either.
+- Each crash that was asked for counts as just one of three things: as an absence if it was due
+  before the first tick, as having happened if it was due from then to the tick of settling, and
+  otherwise as still to come. No other crash counts as any of them.
 - A node learns what a message tells it. When it tries to accept or confirm, it overlooks no quorum
   or blocking set in what it has heard.
 - When a node sends and the loss is 0, each other chapter has a message on its way, due in 1 to 5
   ticks. At any loss, each message that's counted as sent is counted as lost or put on its way.
-- When a run ends, no message that's on its way, or that a running chapter could send, would take
+- When a ballot ends, no message that's on its way, or that a running chapter could send, would take
   any running chapter further.
-- When a run ends and nobody has crashed, every chapter has confirmed what a quorum voted for.
+- When a ballot ends and nobody has crashed, every chapter has confirmed what a quorum voted for.
 - The reason that's chosen for a stuck vote is true. Crashes are only blamed if somebody crashed.
 
 The compiler also checks that the program reads no clock and no random numbers but the seed's.
 
 ### Where the proofs stop
 
-- They start from the slices, votes and crash ticks as they were read, and end at the results before
-  those are put into words.
+- They start from the slices, votes, fallbacks and crash ticks as they were read, and end at the
+  results before those are put into words.
 - They know chapters and proposals by number, and cover one question at a time. Telling that a name
   repeats an earlier one is only tested, and nothing compares the results of different questions.
-- They don't say that a run ends, or that it can't panic. Indexes and sums that the compiler can't
-  prove safe are checked at run time.
+- They don't say that a ballot ends, or that it can't panic. Indexes and sums that the compiler
+  can't prove safe are checked at run time.
 - To the proofs, the council is the chapters that have slices. That slices name no others is checked
   on every run. That the file's reader gives each chapter its slices is only tested.
+- That each vote is for one of its question's proposals is checked on every run too.
 - They take it that nodes follow the rules until they crash. Nodes that lie aren't simulated.
 
 ## What's only tested
 
-- Reading the file and the options. Random files, with thresholds, abstentions and several
-  questions, are compared with what they were meant to say. Slips on a proposal's line, mistyped
-  first words and names that print alike are drawn at random too, and long files are timed.
+- Reading the file and the options. Random files, with thresholds, abstentions, fallbacks and
+  several questions, are compared with what they were meant to say. Slips on a proposal's line,
+  mistyped first words and names that print alike are drawn at random too, and long files are timed.
 - Putting the results into words. For random councils and crashes, the printed trace is replayed
-  against a separate model, and each row, stuck reason and count of confirmations has to match it.
+  against a separate model, and each heading, row, stuck reason, count of confirmations and skipped
+  ballot has to match it.
+- That a further ballot runs just as a first one would, only later.
+- That a skipped ballot names the first of the other proposals in doubt, with a quorum from the
+  first ballot that put it there.
 - That the trace has each crash and no step twice, and that each crash is printed exactly once
-  outside the trace: in its row if it happened, and otherwise as too late.
+  outside the trace: in its row in the ballot where it happened, and otherwise as too late, after
+  the last ballot's summary.
 - That a blocking set is trimmed from the last chapter to the first, which decides between sets that
   each have nobody to spare.
-- That nodes keep sending, so that a run ends, up to the largest council at 99% loss.
+- That nodes keep sending, so that a ballot ends, up to the largest council at 99% loss.
 - How often nodes send and how many messages are lost, on a few fixed runs.
 - That the same file, options and seed give the same output.
 - The exit codes.
