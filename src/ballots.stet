@@ -5,7 +5,7 @@ part proofs/ballots
 import random
 import ./agenda { Fallback, Question }
 import ./council { Council }
-import ./doubt { Doubt, are_the_doubts, doubts_after, puts_in_doubt }
+import ./doubt { Doubt, are_the_doubts, doubts_after, first_two, puts_in_doubt }
 import ./group { Chapter, Group, max_chapters }
 import ./node { Proposal, Votes }
 import ./progress { have_confirmed, is_everyone, only_the_winner_is_accepted }
@@ -19,8 +19,8 @@ pub type Ballots {
   pub readonly latest: Run,
   pub readonly number: Int = 1,  // The latest ballot's.
   first_votes: Votes,
-  accepted: Votes,  // What each chapter has accepted, in any ballot so far.
-  doubts: List<Doubt>,
+  accepted: Votes,      // What each chapter has accepted, in any ballot so far.
+  doubts: List<Doubt>,  // The first two in the file's order, since a skip names no others.
   fallbacks: List<Fallback>,
   taken: Size = 0,  // How many of the fallbacks have been held or skipped.
   rng: random.Rng,  // Each ballot starts from this same state.
@@ -157,7 +157,7 @@ pub fn Ballots.new(
   doubts: List<Doubt> = if question.fallbacks.is_empty() {
     []
   } else {
-    doubts_after(first, 0, question.proposals.size)
+    first_two(doubts_after(first, 0, question.proposals.size))
   }
 
   proof acceptances_agree_and_leave_doubt(first)
@@ -256,7 +256,7 @@ pub fn Ballots.take_fallback(edit self) -> Turn? {
   accepted = with_acceptances(@accepted, next)
   proof a_safe_ballot_keeps_one_result(self, proposal, next, found, accepted)
   proof with_no_crash_backing_decides(self, fallback, votes, next, found)
-  @doubts += found
+  @doubts = first_two(@doubts + found)
   @accepted = accepted
   @latest = next
   @number += 1
@@ -276,8 +276,6 @@ fn Ballots.is_decided(self) -> Bool {
   @latest.federation.nodes.any(node => node.confirmation is not none)
 }
 
-// A further ballot is only held if no other proposal is in doubt, so the doubts stay in the file's
-// order, and the search ends within the first few.
 fn Ballots.doubt_against(self, proposal: Proposal) -> Doubt? {
   @doubts.first_where(doubt => doubt.proposal != proposal)
 }

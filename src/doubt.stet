@@ -67,6 +67,15 @@ pub fn doubts_after(run: Run, from: Proposal, to: Size) -> List<Doubt> {
   doubts
 }
 
+// Keeps the two proposals that come first in the file, each with its earliest doubt. Whichever
+// proposal a fallback is for, the first other one that's in doubt is among them.
+pub fn first_two(doubts: [Doubt]) -> List<Doubt> {
+  first = doubts.min_by(doubt => doubt.proposal) else return []
+  others = doubts.filter(doubt => doubt.proposal != first.proposal)
+  second = others.min_by(doubt => doubt.proposal) else return [first]
+  [first, second]
+}
+
 fn with_voters(group: Group, run: Run, proposal: Proposal) -> Group {
   claim every id: Chapter {
     result.has(id) == (group.has(id) or run.federation.nodes[id].stance().vote == proposal)

@@ -33,3 +33,12 @@ test "if a whole quorum has crashed, even a proposal with no voters is in doubt"
   expect doubts_after(ballot_of_four([], [0, 1, 2, 3]), 0, 1)
     == [Doubt { proposal: 0, quorum: Group.of([0, 1, 2]) }]
 }
+
+test "the first two doubts tell any fallback its first rival" (proposals: List<u8>) {
+  // The quorums only serve to tell one proposal's doubts apart.
+  doubts = proposals.map(n => Doubt { proposal: n % 5, quorum: Group { bits: n } })
+  own = each(0..5)
+  expect first_two(doubts).size <= 2
+  expect first_two(doubts).first_where(doubt => doubt.proposal != own)
+    == doubts.sorted_by(doubt => doubt.proposal).first_where(doubt => doubt.proposal != own)
+}
