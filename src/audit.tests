@@ -30,6 +30,10 @@ data Blocks { unread: List<Text> }
 
 fn Blocks.next(edit self) -> Text { @unread.pop() else panic("the output ends too soon") }
 
+fn Blocks.is_at_skip_of(self, proposal: Str) -> Bool {
+  @unread.last() is some(block) and block.starts_with("No ballot on {proposal}: ")
+}
+
 fn expect_true_ballots(
   sample: Sample,
   question: Question,
@@ -45,7 +49,9 @@ fn expect_true_ballots(
       proposal != fallback.proposal and held.any(ballot => ballot.leaves_in_doubt(proposal))
     })
 
-    if rival is some(doubted) {
+    if rival is some(doubted)
+        and (not is_unanimous(question, fallback)
+          or (could_contradict(held, fallback) and blocks.is_at_skip_of(fallback.proposal))) {
       expect_true_skip(held, fallback.proposal, doubted, blocks.next().trim_end())
       continue
     }
@@ -61,6 +67,29 @@ fn expect_true_ballots(
   }
 
   expect_one_result(held)
+}
+
+fn is_unanimous(question: Question, fallback: Fallback) -> Bool {
+  var listed = Set.of(fallback.willing)
+  for id, vote in question.votes {
+    if vote == fallback.proposal { listed.add(id) }
+  }
+
+  listed.size == question.votes.size
+}
+
+// Another proposal was accepted, and a quorum is left to vote for this one. Whether it would be
+// accepted before more chapters crash is up to the network, which the model doesn't have. So a skip
+// is allowed here, and expect_one_result judges a ballot that's held instead.
+fn could_contradict(held: [Replay], fallback: Fallback) -> Bool {
+  last = held[held.size - 1]
+  voters = last.running().filter(id => not last.is_down_by(id, last.tick + 1))
+  acceptances(held).any(proposal => proposal != fallback.proposal)
+    and not model.largest_quorum(last.sample.slices, voters).is_empty()
+}
+
+fn acceptances(held: [Replay]) -> List<Text> {
+  held.flat_map(ballot => ballot.standings.filter_map(standing => standing.accepted))
 }
 
 // The one proposal of a further ballot, and who votes for it if they're running.
@@ -90,8 +119,7 @@ fn expect_true_skip(held: [Replay], proposal: Str, doubted: Str, line: Str) {
 fn expect_one_result(held: [Replay]) {
   first = held[0]
   last = held[held.size - 1]
-  accepted = held.flat_map(ballot => ballot.standings.filter_map(standing => standing.accepted))
-  expect Set.of(accepted).size <= 1
+  expect Set.of(acceptances(held)).size <= 1
 
   everyone = model.everyone(first.sample.slices)
   if last.running() != everyone or first.is_decided() { return }

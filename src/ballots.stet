@@ -245,13 +245,13 @@ pub fn Ballots.take_fallback(edit self) -> Turn? {
   if @is_decided() { return none }
   fallback = try @fallbacks.get(@taken)
   proposal = fallback.proposal
-  if @doubt_against(proposal) is some(doubt) {
+  if @reason_to_skip(fallback) is some(doubt) {
     @taken += 1
     return :skipped(proposal, doubt)
   }
 
   votes = @votes_on(fallback)
-  next = simulation.run(@latest.federation.council, votes, @latest.faults, @rng, @latest.tick + 1)
+  next = @next_ballot(votes)
   found = doubts_after(next, proposal, proposal + 1)
   accepted = with_acceptances(@accepted, next)
   proof a_safe_ballot_keeps_one_result(self, proposal, next, found, accepted)
@@ -266,8 +266,7 @@ pub fn Ballots.take_fallback(edit self) -> Turn? {
 
 // No ballot will follow the latest, though some fallbacks may be left to skip.
 pub fn Ballots.is_at_last(self) -> Bool {
-  @is_decided()
-    or @fallbacks[@taken..].all(fallback => @doubt_against(fallback.proposal) is not none)
+  @is_decided() or @fallbacks[@taken..].all(fallback => @reason_to_skip(fallback) is not none)
 }
 
 fn Ballots.is_decided(self) -> Bool {
@@ -276,8 +275,32 @@ fn Ballots.is_decided(self) -> Bool {
   @latest.federation.nodes.any(node => node.confirmation is not none)
 }
 
-fn Ballots.doubt_against(self, proposal: Proposal) -> Doubt? {
-  @doubts.first_where(doubt => doubt.proposal != proposal)
+// Doubt alone doesn't stop a unanimous fallback, but not even that may get a second proposal
+// accepted.
+fn Ballots.reason_to_skip(self, fallback: Fallback) -> Doubt? {
+  rival = try @doubts.first_where(doubt => doubt.proposal != fallback.proposal)
+  if @is_unanimous(fallback) and not @would_contradict(fallback) { none } else { rival }
+}
+
+fn Ballots.is_unanimous(self, fallback: Fallback) -> Bool {
+  for id in 0..max_chapters {
+    if @latest.federation.council.trust.slices[id].is_empty() { continue }
+    if not fallback.willing.has(id) and @first_votes[id] != fallback.proposal { return false }
+  }
+
+  true
+}
+
+// Another proposal has been accepted, and this one would be too. Crashes during its ballot may
+// prevent that, so the simulator has to try it.
+fn Ballots.would_contradict(self, fallback: Fallback) -> Bool {
+  if @accepted.all(made => made is none or made == fallback.proposal) { return false }
+  trial = @next_ballot(@votes_on(fallback))
+  trial.federation.nodes.any(node => node.stance().accepted is not none)
+}
+
+fn Ballots.next_ballot(self, votes: Votes) -> Run {
+  simulation.run(@latest.federation.council, votes, @latest.faults, @rng, @latest.tick + 1)
 }
 
 fn Ballots.votes_on(self, fallback: Fallback) -> Votes {

@@ -77,3 +77,42 @@ test "whoever crashes and whenever, only one proposal is ever accepted" (seed: I
 
   expect accepted.size <= 1
 }
+
+fn crashing(crashes: [(Chapter, Int)]) -> Faults {
+  var faults = Faults {}
+  for (id, tick) in crashes { faults.crash_ticks[id] = tick }
+  faults
+}
+
+test "a fallback is unanimous if its line and its proposal's list everyone between them" {
+  line = each("a b c d", "a b d")
+  var ballots =
+    first_ballot("proposal x: a b\nproposal y: c\nfallback y: {line}", crashing([(3, 0)]))
+  expect not ballots.is_at_last() and ballots.take_fallback() == :held(1)
+  expect ballots.confirmed() == [1, 1, 1, none]
+}
+
+test "one missing chapter makes a fallback ordinary, even if it abstained or has crashed" {
+  line = each("b c d", "a b d", "a b c")
+  var ballots = first_ballot("proposal x: a b\nproposal y:\nfallback y: {line}", crashing([(3, 0)]))
+  expect ballots.is_at_last()
+  expect ballots.take_fallback() == :skipped(1, Doubt { proposal: 0, quorum: Group.of([0, 1, 3]) })
+}
+
+test "a stuck unanimous ballot clears no doubt, and its own takes its place in the file's order" {
+  lines = """
+    proposal x:
+    proposal y: a b
+    proposal z:
+    fallback x: a b c d
+    fallback z: a
+    fallback y: c
+    """
+  settled = first_ballot(lines, crashing([(3, 0)])).latest.tick
+  var ballots = first_ballot(lines, crashing([(3, 0), (2, settled + 1)]))
+  about_x = Doubt { proposal: 0, quorum: Group.of([0, 1, 2]) }
+  about_y = Doubt { proposal: 1, quorum: Group.of([0, 1, 3]) }
+  expect ballots.take_fallback() == :held(0) and ballots.doubts == [about_x, about_y]
+  expect ballots.take_fallback() == :skipped(2, about_x)
+  expect ballots.take_fallback() == :skipped(1, about_x)
+}

@@ -713,6 +713,36 @@ test "a second fallback for one proposal is reported" with scenarios {
   expect ratify("{six_chapters}\n{questions}") == CommandResult { exit_code: 2, stderr }
 }
 
+// With these options, ballot 1 settles at tick 39, and only coast and isles have accepted x.
+const half_accepted = """
+  question Q
+  proposal x: alps baltic coast
+  proposal y: delta fjords isles
+  fallback y: alps baltic coast
+  """
+const half_accepting = "--loss 60 --seed 29 --crash coast@5"
+
+test "a unanimous fallback is skipped if it would be the second proposal accepted" with scenarios {
+  ending = """
+    Nothing was confirmed. Settled at tick 39, with 136 of 215 messages lost.
+    The crash of delta at tick 500 came too late to happen.
+
+    No ballot on y: the running chapters can't rule out that quorum \{alps, baltic, coast} voted for x.
+
+    """
+  stdout = ratify(six_chapters + half_accepted, "{half_accepting} --crash delta@500").stdout
+  expect stdout.count("accepted x") == 2 and stdout.ends_with(ending)
+}
+
+test "despite a rival's acceptance, a unanimous ballot that accepts nothing is held"
+    with scenarios {
+  tick = each(40, 41, 46)
+  stdout = ratify(six_chapters + half_accepted, "{half_accepting} --crash delta@{tick}").stdout
+  expect stdout.count("accepted x") == 2 and stdout.contains("Ballot 2, from tick 40: y")
+  expect stdout.contains("crashed at tick {tick}") and not stdout.contains("too late")
+  expect not stdout.contains("accepted y") and not stdout.contains("confirmed y")
+}
+
 // Runs a random council with random crashes, audits all that's printed, and returns it.
 fn audited_run(seed: Int, loss: Loss) -> Text {
   var rng = random.new(seed)
