@@ -84,7 +84,7 @@ fn Sample.add_question(edit self, lean: F64, edit rng: random.Rng) {
     @text.add("proposal {proposal}: {@spaced(voters)}\n")
   }
 
-  fallbacks = @random_fallbacks(proposals, edit rng)
+  fallbacks = @random_fallbacks(proposals, votes, edit rng)
   for fallback in fallbacks {
     @text.add("fallback {fallback.proposal}: {@spaced(fallback.willing)}\n")
   }
@@ -92,12 +92,21 @@ fn Sample.add_question(edit self, lean: F64, edit rng: random.Rng) {
   @questions.push(Question { title, proposals, votes, fallbacks })
 }
 
-fn Sample.random_fallbacks(self, proposals: [Text], edit rng: random.Rng) -> List<Fallback> {
+fn Sample.random_fallbacks(
+  self,
+  proposals: [Text],
+  votes: [Text?],
+  edit rng: random.Rng,
+) -> List<Fallback> {
   var fallbacks = List<Fallback>()
   for proposal in proposals {
     if rng.chance(0.3) { continue }
     support = rng.float()
-    willing = model.everyone(@slices).filter(_ => rng.chance(support))
+    is_unanimous = rng.chance(0.2)
+    willing = model.everyone(@slices).filter(id => {
+      rng.chance(support) or (is_unanimous and votes[id] != proposal)
+    })
+
     fallbacks.push(Fallback { proposal, willing })
   }
 

@@ -40,4 +40,17 @@ expect_soon 'many comments and slices' '^Trust is sound: 2 chapters'
 } > in
 expect_soon 'many ballots' '^2 of 2 confirmed last'
 expect_soon 'many skipped ballots' '^Ballot 2, from tick 1: last' '--crash b@0'
+expect_soon 'many doubts, then unanimity' '^Ballot 2, from tick 1: last' '--crash a@0 --crash b@0'
+sed 's/^fallback last: b$/fallback last:/' in > ordinary
+mv ordinary in
 expect_soon 'many doubts' '^No ballot on last: .* voted for ref=000001' '--crash a@0 --crash b@0'
+
+# Each of these ballots adds a doubt that comes before all the others in the file.
+{
+  printf 'chapter a: b\nchapter b: a\nquestion Q\n'
+  seq -f 'proposal ref=%06g:' 100000
+  echo 'proposal last: a'
+  seq -f 'fallback ref=%06g: a b' 100000 -1 1
+  echo 'fallback last:'
+} > in
+expect_soon 'many unanimous ballots' '^No ballot on last: .* voted for ref=000001' '--crash b@0'

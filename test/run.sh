@@ -69,6 +69,12 @@ expect_exit 0 "$PROGRAM" fallbacks --loss 99
 expect_text out 'Ballot 52, from tick'
 expect_text out '10 of 10 confirmed y'
 
+# With j down, x is in doubt, so only a unanimous fallback gets a ballot.
+sed 's/^fallback y: a$/fallback y: a b c d e/' fallbacks > unanimous
+expect_exit 0 "$PROGRAM" unanimous --loss 99 --crash j@0
+test "$(grep -c '^No ballot on z' out)" = 50
+expect_text out '9 of 10 confirmed y'
+
 # With four peers to a slice, two groups of five are disjoint quorums.
 sed 's/5 of/4 of/' largest > halves
 expect_exit 1 "$PROGRAM" halves
