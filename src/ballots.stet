@@ -5,7 +5,7 @@ part proofs/ballots
 import random
 import ./agenda { Fallback, Question }
 import ./council { Council }
-import ./doubt { Doubt, are_the_doubts, doubts_after, first_two, puts_in_doubt }
+import ./doubt { Doubt, adds_the_doubts, covers, puts_in_doubt, with_doubts }
 import ./group { Chapter, Group, max_chapters }
 import ./node { Proposal, Votes }
 import ./progress { have_confirmed, is_everyone, only_the_winner_is_accepted }
@@ -34,7 +34,8 @@ pub type Ballots {
     }
   }
   claim agree(@accepted)
-  // That's because whatever has been accepted is in doubt, which keeps its rivals off the ballot.
+  // That's because whatever has been accepted is in doubt, which keeps its rivals off any ballot
+  // that would accept them.
   claim if not @fallbacks.is_empty() { are_in_doubt(@accepted, @doubts) }
   claim every doubt in @doubts {
     is_quorum(@latest.federation.council.trust, doubt.quorum)
@@ -75,9 +76,7 @@ spec fn agree(accepted: Votes) -> Bool {
 
 spec fn are_in_doubt(accepted: Votes, doubts: [Doubt]) -> Bool {
   every id: Chapter {
-    if accepted[id] is some(proposal) {
-      any doubt in doubts { doubt.proposal == proposal }
-    }
+    if accepted[id] is some(proposal) { covers(doubts, proposal) }
   }
 }
 
@@ -85,6 +84,23 @@ spec fn has_no_crash(run: Run) -> Bool { is_everyone(run.federation.council.trus
 
 spec fn has_a_confirmation(run: Run) -> Bool {
   any id: Chapter { run.federation.nodes[id].confirmation is not none }
+}
+
+spec fn has_an_acceptance(run: Run) -> Bool {
+  any id: Chapter { run.federation.nodes[id].stance().accepted is not none }
+}
+
+spec fn has_a_rival(accepted: Votes, proposal: Proposal) -> Bool {
+  any id: Chapter { accepted[id] is some(made) and made != proposal }
+}
+
+// The fallback is unanimous: each chapter is on its line, or on its proposal's own.
+spec fn lists_everyone(ballots: Ballots, fallback: Fallback) -> Bool {
+  every id: Chapter {
+    if not ballots.latest.federation.council.trust.slices[id].is_empty() {
+      fallback.willing.has(id) or ballots.first_votes[id] == fallback.proposal
+    }
+  }
 }
 
 spec fn is_clean_slate(accepted: Votes, doubts: [Doubt]) -> Bool {
@@ -145,19 +161,23 @@ pub fn Ballots.new(
   claim result.first_votes == question.votes and result.fallbacks == question.fallbacks
   claim result.taken == 0 and result.number == 1 and result.latest.start == 0
   claim every id: Chapter {
+    result.accepted[id] == result.latest.federation.nodes[id].stance().accepted
+  }
+
+  claim every id: Chapter {
     result.latest.federation.nodes[id].stance().vote
       == if is_up(council.trust, faults, id, 0) { question.votes[id] } else { none }
   }
 
   claim if not question.fallbacks.is_empty() {
-    are_the_doubts(result.latest, 0, question.proposals.size, result.doubts)
+    adds_the_doubts(result.latest, 0, question.proposals.size, [], result.doubts)
   }
 
   first = simulation.run(council, question.votes, faults, rng)
   doubts: List<Doubt> = if question.fallbacks.is_empty() {
     []
   } else {
-    first_two(doubts_after(first, 0, question.proposals.size))
+    with_doubts([], first, 0, question.proposals.size)
   }
 
   proof acceptances_agree_and_leave_doubt(first)
@@ -226,20 +246,39 @@ pub fn Ballots.take_fallback(edit self) -> Turn? {
     }
   }
 
-  // A ballot is only held if no other proposal is in doubt, and it only adds a doubt about its own.
+  // An ordinary fallback's ballot is only held if no other proposal is in doubt.
+  claim if result is some(:held(proposal))
+      and not lists_everyone(old self, @fallbacks[old @taken]) {
+    every other: Proposal {
+      if covers(old @doubts, other) { other == proposal }
+    }
+  }
+
+  // Doubt alone never skips a unanimous one. It takes a rival's acceptance, and a ballot that would
+  // add another.
+  claim if result is some(:skipped(proposal, _))
+      and lists_everyone(old self, @fallbacks[old @taken]) {
+    trial = (old self).next_ballot((old self).votes_on(@fallbacks[old @taken]))
+    has_a_rival(@accepted, proposal) and has_an_acceptance(trial)
+  }
+
+  // Only real acceptances are remembered.
+  claim every id: Chapter {
+    @accepted[id] == (@latest.federation.nodes[id].stance().accepted else (old @accepted)[id])
+  }
+
+  // A ballot clears no doubt, and only adds one about its own proposal.
   claim if result is some(:held(proposal)) {
-    known = (old @doubts).size
-    (every doubt in old @doubts { doubt.proposal == proposal })
-      and known <= @doubts.size
-      and @doubts[..known] == old @doubts
-      and are_the_doubts(@latest, proposal, proposal + 1, @doubts[known..])
+    adds_the_doubts(@latest, proposal, proposal + 1, old @doubts, @doubts)
   }
 
   // The ballot that's called the last really is, so a crash that's called late never happens.
-  claim if (old self).is_at_last() {
-    @is_at_last() and result is not some(:held(_))
-  } else {
-    result is some(:held(_)) or (result is not none and not @is_at_last())
+  claim if (old self).is_at_last() returns was_last and @is_at_last() returns is_last {
+    if was_last {
+      is_last and result is not some(:held(_))
+    } else {
+      result is some(:held(_)) or (result is not none and not is_last)
+    }
   }
 
   if @is_decided() { return none }
@@ -252,11 +291,11 @@ pub fn Ballots.take_fallback(edit self) -> Turn? {
 
   votes = @votes_on(fallback)
   next = @next_ballot(votes)
-  found = doubts_after(next, proposal, proposal + 1)
+  doubts = with_doubts(@doubts, next, proposal, proposal + 1)
   accepted = with_acceptances(@accepted, next)
-  proof a_safe_ballot_keeps_one_result(self, proposal, next, found, accepted)
-  proof with_no_crash_backing_decides(self, fallback, votes, next, found)
-  @doubts = first_two(@doubts + found)
+  proof a_safe_ballot_keeps_one_result(self, proposal, next, doubts, accepted)
+  proof with_no_crash_backing_decides(self, fallback, votes, next, doubts)
+  @doubts = doubts
   @accepted = accepted
   @latest = next
   @number += 1
@@ -283,6 +322,8 @@ fn Ballots.reason_to_skip(self, fallback: Fallback) -> Doubt? {
 }
 
 fn Ballots.is_unanimous(self, fallback: Fallback) -> Bool {
+  claim result == lists_everyone(self, fallback)
+
   for id in 0..max_chapters {
     if @latest.federation.council.trust.slices[id].is_empty() { continue }
     if not fallback.willing.has(id) and @first_votes[id] != fallback.proposal { return false }

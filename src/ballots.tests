@@ -125,21 +125,22 @@ test "a unanimous fallback is skipped just when its ballot would accept a second
     var rng = random.new(seed), faults = Faults { loss: rng.below(80) }
     faults.crash_ticks[rng.below(4)] = rng.below(12)
     faults.crash_ticks[rng.below(4)] = rng.below(60)
-    var ballots = first_ballot(lines, faults), is_any_accepted = has_an_acceptance(ballots.latest)
+    var ballots = first_ballot(lines, faults)
+    var is_any_accepted = traces_an_acceptance(ballots.latest)
     for proposal in 1..=2 {
       votes: Votes = [proposal; max_chapters]
       start = ballots.latest.tick + 1
       alone = simulation.run(Council(three_of_four()), votes, faults, random.new(1), start)
       turn = ballots.take_fallback() else break
-      expect (turn is :skipped(_, _)) == (is_any_accepted and has_an_acceptance(alone))
-      _ = outcomes.add((is_any_accepted, has_an_acceptance(alone)))
-      if has_an_acceptance(ballots.latest) { is_any_accepted = true }
+      expect (turn is :skipped(_, _)) == (is_any_accepted and traces_an_acceptance(alone))
+      _ = outcomes.add((is_any_accepted, traces_an_acceptance(alone)))
+      if traces_an_acceptance(ballots.latest) { is_any_accepted = true }
     }
   }
 
   expect outcomes.size == 4
 }
 
-fn has_an_acceptance(run: Run) -> Bool {
+fn traces_an_acceptance(run: Run) -> Bool {
   run.history.events.any(event => event.action is :accepted(_))
 }

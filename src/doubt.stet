@@ -67,13 +67,47 @@ pub fn doubts_after(run: Run, from: Proposal, to: Size) -> List<Doubt> {
   doubts
 }
 
+// The proposal is among the doubts, or was left out for two others that come before it.
+pub spec fn covers(doubts: [Doubt], proposal: Proposal) -> Bool {
+  (any doubt in doubts { doubt.proposal == proposal })
+    or (doubts.size == 2 and doubts[0].proposal < doubts[1].proposal < proposal)
+}
+
 // Keeps the two proposals that come first in the file, each with its earliest doubt. Whichever
 // proposal a fallback is for, the first other one that's in doubt is among them.
-pub fn first_two(doubts: [Doubt]) -> List<Doubt> {
+fn first_two(doubts: [Doubt]) -> List<Doubt> {
+  claim every doubt in result { doubts.has(doubt) }
+  claim every doubt in doubts { covers(result, doubt.proposal) }
+
   first = doubts.min_by(doubt => doubt.proposal) else return []
   others = doubts.filter(doubt => doubt.proposal != first.proposal)
   second = others.min_by(doubt => doubt.proposal) else return [first]
   [first, second]
+}
+
+// Each doubt was known before or is a real one of this run, and none of either kind is forgotten.
+pub spec fn adds_the_doubts(run: Run, from: Int, to: Int, before: [Doubt], after: [Doubt]) -> Bool {
+  (every doubt in after {
+    before.has(doubt)
+      or (from <= doubt.proposal < to
+        and puts_in_doubt(run, doubt.quorum, doubt.proposal)
+        and has_nobody_to_spare(run.federation.council.trust, doubt.quorum, Group {}))
+  })
+    and (every proposal: Proposal {
+      if covers(before, proposal) { covers(after, proposal) }
+    })
+    and every proposal: Proposal {
+      every group: Group {
+        if from <= proposal < to and puts_in_doubt(run, group, proposal) { covers(after, proposal) }
+      }
+    }
+}
+
+// Adds those of the proposals `from..to` that the run leaves in doubt, and keeps the first two.
+pub fn with_doubts(known: List<Doubt>, run: Run, from: Proposal, to: Size) -> List<Doubt> {
+  claim adds_the_doubts(run, from, to, known, result)
+
+  first_two(known + doubts_after(run, from, to))
 }
 
 fn with_voters(group: Group, run: Run, proposal: Proposal) -> Group {

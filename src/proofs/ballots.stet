@@ -18,21 +18,21 @@ proof fn acceptances_agree_and_leave_doubt(run: Run) {
   }
 }
 
-// If nothing else is in doubt, then nothing else was accepted before, and nor is it now.
+// A ballot is safe if nothing else was accepted before it, or nothing is accepted in it.
 proof fn a_safe_ballot_keeps_one_result(
   before: Ballots,
   proposal: Proposal,
   next: Run,
-  found: [Doubt],
+  doubts: [Doubt],
   accepted: Votes,
 ) {
   require not before.fallbacks.is_empty()
-  require every doubt in before.doubts { doubt.proposal == proposal }
+  require not (has_a_rival(before.accepted, proposal) and has_an_acceptance(next))
   require every id: Chapter {
     if next.federation.nodes[id].stance().vote is some(cast) { cast == proposal }
   }
 
-  require are_the_doubts(next, proposal, proposal + 1, found)
+  require adds_the_doubts(next, proposal, proposal + 1, before.doubts, doubts)
   require every id: Chapter {
     accepted[id] == (next.federation.nodes[id].stance().accepted else before.accepted[id])
   }
@@ -42,11 +42,11 @@ proof fn a_safe_ballot_keeps_one_result(
   }
 
   claim every id: Chapter { has_results_of(accepted, next, id) }
-  claim agree(accepted) and are_in_doubt(accepted, before.doubts + found)
+  claim agree(accepted) and are_in_doubt(accepted, doubts)
 
   acceptances_agree_and_leave_doubt(next)
   prove every id: Chapter {
-    if accepted[id] is some(made) { made == proposal }
+    if next.federation.nodes[id].stance().accepted is some(made) { made == proposal }
   }
 }
 
@@ -82,14 +82,14 @@ proof fn with_no_crash_backing_decides(
   fallback: Fallback,
   votes: Votes,
   next: Run,
-  found: [Doubt],
+  doubts: [Doubt],
 ) {
   require not has_a_confirmation(before.latest)
   require next.federation.council == before.latest.federation.council
   require next.faults == before.latest.faults and next.tick > before.latest.tick
   require knows_who_is_up(next), ran_on(next, votes)
   require every id: Chapter { votes[id] == vote_on(before, fallback, id) }
-  require are_the_doubts(next, fallback.proposal, fallback.proposal + 1, found)
+  require adds_the_doubts(next, fallback.proposal, fallback.proposal + 1, before.doubts, doubts)
   claim if has_no_crash(next) {
     has_no_crash(before.latest)
       and if is_backed(next.federation.council.trust, before.first_votes, fallback) {
@@ -97,7 +97,7 @@ proof fn with_no_crash_backing_decides(
           and have_confirmed(next.federation, next.running, fallback.proposal)
       } else {
         not has_a_confirmation(next)
-          and found.is_empty()
+          and doubts.is_empty()
           and every id: Chapter { next.federation.nodes[id].stance().accepted is none }
       }
   }
@@ -112,6 +112,6 @@ proof fn with_no_crash_backing_decides(
   } else {
     prove every proposal: Proposal { not has_a_quorums_votes(trust, votes, proposal) }
     prove not has_a_confirmation(next)
-    if found.first() is some(doubt) { prove puts_in_doubt(next, doubt.quorum, doubt.proposal) }
+    if doubts.first() is some(doubt) { prove puts_in_doubt(next, doubt.quorum, doubt.proposal) }
   }
 }
