@@ -45,9 +45,6 @@ proof fn a_safe_ballot_keeps_one_result(
   claim agree(accepted) and are_in_doubt(accepted, doubts)
 
   acceptances_agree_and_leave_doubt(next)
-  prove every id: Chapter {
-    if next.federation.nodes[id].stance().accepted is some(made) { made == proposal }
-  }
 }
 
 // What simulation.run says of the votes that it was given.
