@@ -112,9 +112,17 @@ crashed in an earlier ballot is shown as `absent`.
 
 A crashed chapter may have confirmed something that nobody heard of. So a ballot leaves a proposal
 *in doubt* if its voters, with all the chapters that have crashed so far, contain a quorum. From
-then on, the fallbacks for any other proposal are skipped:
+then on, the ordinary fallbacks for any other proposal are skipped:
 
     No ballot on sidewalk:both=yes: the running chapters can't rule out that quorum {alps, baltic, delta} voted for footway=sidewalk.
+
+A fallback is *unanimous*, and not ordinary, if every chapter is on its line or on its proposal's own
+line, even those that have crashed. Doubt alone doesn't stop its ballot. That ballot clears no
+doubt, and may add its own.
+
+Even so, two proposals are never both accepted. If a chapter accepted another proposal in an earlier
+ballot, a unanimous fallback is skipped in the same words, unless crashes would keep everyone from
+accepting it. The simulator finds that out by trying the ballot unseen.
 
 ## What's proved
 
@@ -123,12 +131,16 @@ For all slices and votes, and any order in which messages arrive or are lost and
 - Trust is rejected exactly when it has two disjoint quorums, and the two that come with the
   rejection are such a pair, with nobody to spare. A vote can only be held under trust that has
   passed.
-- Across all of a question's ballots, no two different proposals are ever accepted or confirmed.
+- Across all of a question's ballots, no two different proposals are ever accepted or confirmed. For
+  a unanimous fallback after a rival's acceptance, that's because each such ballot is tried and
+  checked before it's held.
 - If nobody crashes and ballot 1 is stuck, every chapter confirms the first fallback that a whole
   quorum voted for or would settle for, if there is one.
-- Fallbacks are taken in order, until some chapter has confirmed. One is skipped exactly when
-  another proposal is in doubt. The quorum that's given for that put the proposal in doubt, contains
-  a full slice for each of its members, and has nobody to spare.
+- Fallbacks are taken in order, until some chapter has confirmed. An ordinary one is skipped exactly
+  when another proposal is in doubt. A unanimous one is only skipped if another proposal has been
+  accepted, and a trial of its ballot has an acceptance too. No ballot clears a doubt.
+- The quorum that's given for a skip put another proposal in doubt, contains a full slice for each
+  of its members, and has nobody to spare.
 - A further ballot begins on the tick after the last one settled. The chapters that crashed earlier
   are absent, and the rest are given a vote just if they're on the line, voted for the proposal in
   ballot 1 or accepted it earlier.
@@ -183,7 +195,8 @@ The compiler also checks that the program reads no clock and no random numbers b
   mistyped first words and names that print alike are drawn at random too, and long files are timed.
 - Putting the results into words. For random councils and crashes, the printed trace is replayed
   against a separate model, and each heading, row, stuck reason, count of confirmations and skipped
-  ballot has to match it.
+  ballot has to match it. The model has no network, so after a rival's acceptance it lets a
+  unanimous fallback be skipped whenever a quorum is still running.
 - That a further ballot runs just as a first one would, only later.
 - That a skipped ballot names the first of the other proposals in doubt, with a quorum from the
   first ballot that put it there.
