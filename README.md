@@ -126,48 +126,48 @@ accepting it. The simulator finds that out by trying the ballot unseen.
 
 ## What's proved
 
-For all slices and votes, and any order in which messages arrive or are lost and nodes crash:
+A group has *nobody to spare* if no smaller part of it would do. For all slices and votes, and any
+order in which messages arrive or are lost and chapters crash:
 
 - Trust is rejected exactly when it has two disjoint quorums, and the two that come with the
   rejection are such a pair, with nobody to spare. A vote can only be held under trust that has
   passed.
 - Across all of a question's ballots, no two different proposals are ever accepted or confirmed. For
-  a unanimous fallback after a rival's acceptance, that's because each such ballot is tried and
-  checked before it's held.
+  unanimous fallbacks, the chapters' own rules don't ensure this. The simulator checks it, by trying
+  the ballot unseen whenever another proposal has been accepted.
 - If nobody crashes and ballot 1 is stuck, every chapter confirms the first fallback that a whole
   quorum voted for or would settle for, if there is one.
 - Fallbacks are taken in order, until some chapter has confirmed. An ordinary one is skipped exactly
   when another proposal is in doubt. A unanimous one is only skipped if another proposal has been
-  accepted, and a trial of its ballot has an acceptance too. No ballot clears a doubt.
-- The quorum that's given for a skip put another proposal in doubt, contains a full slice for each
-  of its members, and has nobody to spare.
+  accepted, and its own would be too. No ballot clears a doubt.
+- A skip names another proposal, and a quorum that put it in doubt. That quorum contains a full
+  slice for each of its members, and has nobody to spare.
 - A further ballot begins on the tick after the last one settled. The chapters that crashed earlier
-  are absent, and the rest are given a vote just if they're on the line, voted for the proposal in
-  ballot 1 or accepted it earlier.
-- A ballot is taken to be its question's last exactly when no other follows it.
+  are absent. A running chapter votes exactly when it's on the fallback's line, voted for the
+  proposal in ballot 1 or accepted it earlier.
+- The simulator knows which ballot is a question's last, so a crash that it calls too late can't
+  happen in a later one.
 
 And within each ballot:
 
-- Each chapter casts the vote that it was given, unless it's down from the first tick. Nothing
-  is accepted or confirmed unless a whole quorum was given that vote.
+- Each chapter votes as the file and the rule above say, unless it's down from the first tick.
+  Nothing is accepted or confirmed unless a whole quorum voted for it.
 - A quorum behind an acceptance or a confirmation contains a full slice for each of its members, and
   has the chapter in it, with nobody else to spare. For an acceptance, each member had already voted
   for the proposal or accepted it. For a confirmation, each had already accepted it.
 - A blocking set has a member in each of the chapter's slices, with nobody to spare, and all of its
   members had already accepted the proposal.
-- The trace has each vote, acceptance and confirmation that the chapters hold, and no others.
-- The acceptance that's looked up for a chapter's row is that chapter's in the trace, with the same
-  group. One is found whenever the chapter accepted.
+- The trace has each vote, acceptance and confirmation that was made, and no others.
+- If a chapter accepted, the acceptance for its row is the one in the trace, with the same group.
 - No chapter takes back or changes a vote, an acceptance or a confirmation.
 - A chapter crashes only at its chosen tick, and from that tick on it doesn't vote, accept or
   confirm.
-- Each crash that was asked for counts as just one of three things: as an absence if it was due
-  before the first tick, as having happened if it was due from then to the tick of settling, and
-  otherwise as still to come. No other crash counts as any of them.
-- A node learns what a message tells it. When it tries to accept or confirm, it overlooks no quorum
-  or blocking set in what it has heard.
-- When a node sends and the loss is 0, each other chapter has a message on its way, due in 1 to 5
-  ticks. At any loss, each message that's counted as sent is counted as lost or put on its way.
+- A crash that's due before the ballot leaves its chapter absent. One that's due during it, up to
+  the tick of settling, happens in it. Any later one is still to come.
+- A chapter learns what a message tells it. When it tries to accept or confirm, it overlooks no
+  quorum or blocking set in what it has heard.
+- With no loss, what a chapter sends goes out to all the others, and is due in 1 to 5 ticks. At any
+  loss, each message that's counted as sent is either counted as lost or put on its way.
 - When a ballot ends, no message that's on its way, or that a running chapter could send, would take
   any running chapter further.
 - When a ballot ends and nobody has crashed, every chapter has confirmed what a quorum voted for.
@@ -178,7 +178,8 @@ The compiler also checks that the program reads no clock and no random numbers b
 ### Where the proofs stop
 
 - They start from the slices, votes, fallbacks and crash ticks as they were read, and end at the
-  results before those are put into words.
+  results before those are put into words. That the command goes through all of a question's
+  fallbacks, and prints each ballot, is only tested.
 - They know chapters and proposals by number, and cover one question at a time. Telling that a name
   repeats an earlier one is only tested, and nothing compares the results of different questions.
 - They don't say that a ballot ends, or that it can't panic. Indexes and sums that the compiler
@@ -186,7 +187,7 @@ The compiler also checks that the program reads no clock and no random numbers b
 - To the proofs, the council is the chapters that have slices. That slices name no others is checked
   on every run. That the file's reader gives each chapter its slices is only tested.
 - That each vote is for one of its question's proposals is checked on every run too.
-- They take it that nodes follow the rules until they crash. Nodes that lie aren't simulated.
+- They take it that chapters follow the rules until they crash. Chapters that lie aren't simulated.
 
 ## What's only tested
 
@@ -195,8 +196,8 @@ The compiler also checks that the program reads no clock and no random numbers b
   mistyped first words and names that print alike are drawn at random too, and long files are timed.
 - Putting the results into words. For random councils and crashes, the printed trace is replayed
   against a separate model, and each heading, row, stuck reason, count of confirmations and skipped
-  ballot has to match it. The model has no network, so after a rival's acceptance it lets a
-  unanimous fallback be skipped whenever a quorum is still running.
+  ballot has to match it. The model has no network, so once another proposal has been accepted, it
+  lets a unanimous fallback be skipped whenever a quorum is still running.
 - That a further ballot runs just as a first one would, only later.
 - That a skipped ballot names the first of the other proposals in doubt, with a quorum from the
   first ballot that put it there.
