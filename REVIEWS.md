@@ -43,3 +43,48 @@
    against `ref=A 1` is a fair thing to vote on. If it's wanted, NOTES.md should say so.
 4. **A file that's cut short after a whole name or line can still be valid.** The voters that were
    cut off then abstain, with no warning. The format has no mark for its end.
+
+## 2027-01-07, at 97b0d89 (the same code, looking where the review above didn't)
+
+**One minor bug, in reading the file.** No wrong vote, quorum or rejection was found.
+
+### What was tried
+- The tickets' promises that older output stays the same. On 20,000 random councils with crashes,
+  files with no unanimous fallback printed the same bytes as a build of 1ad6b70, and files with no
+  fallback the same as a build of b5ccea3.
+- On those councils, changes that shouldn't matter: reordered slices, voters and options, repeated
+  or needless slices, chapters listed after the questions, and leaving out `--trace`. None did.
+- The counts of messages in 89,000 ballots. Each count sent was what the trace and NOTES.md imply.
+  At each of six losses, the share lost overall was within 0.1 of the percentage asked for.
+- 100,000 copies of the example file with a character, word or line or two dropped, added or
+  swapped. A reader written for this review agreed on which are valid, and on what they mean.
+- Repeated and malformed options, odd paths, UTF-16, a closed output, and wide letters in tables.
+- A 10 MB name, 400,000 accents on a letter, and 20,000 thresholds each take under a second. With
+  ten chapters at 99% loss, 1,000 fallbacks that are tried unseen take a second, and 10,000 take 9.
+
+### Bug
+1. **A form feed or a stray CR is accepted at either end of a line.**
+
+       printf 'chapter a: a\n# note\f\n' > council.txt
+
+   The right answer is "line 2: there's a character that can't be printed" and exit code 2, as
+   `# no\fte` gets. NOTES.md says that apart from tabs, a control character "is a mistake, even in a
+   comment". The program prints "Trust is sound" and exits with 0. So it does for `\rchapter a: a\n`,
+   for `chapter a: a\r\r\n`, and for a line that's only a form feed. I found no way for this to hide
+   a line or change a result, so the owner may prefer to allow it.
+
+### For the owner to decide
+1. **Adding a question can change the results of those below it.** Give the example council
+   `question Q` and `proposal x: alps baltic coast`. With `--crash coast@1`, nothing is confirmed.
+   Put an empty `question P` above Q, and 4 of 6 confirm x. Whether x is confirmed changes on 453 of
+   the seeds from 1 to 1,000. Both runs obey the rules, but nothing tells a user that a question's
+   place in the file chooses its lost messages. NOTES.md says that each "starts afresh".
+2. **Some names that look different are refused as repeats.** `name:fa=علیآباد` can't stand against
+   the same name with U+200C after `علی`, though that visibly parts the letters, and mappers could
+   well vote on the two spellings. The same goes for Sinhala with and without U+200D, the kanji
+   U+585A and U+FA10, and the flags of England and Scotland. The program says "is already proposed".
+3. **A no-break space gets past two checks.** `north coast` with U+00A0 between the words is taken as
+   a chapter's name, which should be one word. A title that's only U+00A0 prints as a blank question.
+4. **A comment at the end of a line can silently become part of a name.** `question Q # one` and
+   `question Q # two` are two questions, and can confirm opposite answers. README.md does say that a
+   comment has a line to itself.
