@@ -971,6 +971,44 @@ test "despite a rival's acceptance, a unanimous ballot that accepts nothing is h
   expect not stdout.contains("accepted y") and not stdout.contains("confirmed y")
 }
 
+test "a stuck question is just as stuck below another" with scenarios {
+  questions = """
+    question P
+    proposal ref=A1: alps baltic delta
+    proposal ref=A 1: coast fjords
+
+    question Q
+    proposal x: alps baltic coast
+
+    """
+  stdout = """
+    Trust is sound: 6 chapters, and no two quorums are disjoint.
+
+    Question: P
+      Chapter  Vote     Result
+      alps     ref=A1   confirmed ref=A1 by quorum \{alps, baltic, delta}
+      baltic   ref=A1   confirmed ref=A1 by quorum \{alps, baltic, delta}
+      coast    ref=A 1  crashed at tick 1
+      delta    ref=A1   confirmed ref=A1 by quorum \{alps, baltic, delta}
+      fjords   ref=A 1  confirmed ref=A1 by quorum \{alps, baltic, delta, fjords}
+      isles    -        accepted ref=A1 by blocking set \{fjords}, then stuck: each of its quorums has a crashed chapter
+    4 of 6 confirmed ref=A1. Settled at tick 31, with 33 of 200 messages lost.
+
+    Question: Q
+      Chapter  Vote  Result
+      alps     x     stuck: crashes keep \{alps, delta} from accepting
+      baltic   x     accepted x by quorum \{alps, baltic, coast}, then stuck: crashes keep \{alps, delta} from accepting
+      coast    x     crashed at tick 1
+      delta    -     stuck: crashes keep \{alps, delta} from accepting
+      fjords   -     stuck: crashes keep \{alps, delta, fjords} from accepting
+      isles    -     stuck: each of its quorums has a crashed chapter
+    Nothing was confirmed. Settled at tick 8, with 7 of 60 messages lost.
+
+    """
+  text = "{six_chapters}\n{questions}".replace("\n", "\r\n")
+  expect ratify(text, "--crash coast@1") == CommandResult { stdout }
+}
+
 // Runs a random council with random crashes, audits all that's printed, and returns it.
 fn audited_run(seed: Int, loss: Loss) -> Text {
   var rng = random.new(seed)
