@@ -2,7 +2,7 @@
 import server/scenarios { CommandResult, run_command }
 import ./audit
 import ./model
-import ./samples { random_sample }
+import ./samples { Sample, random_sample }
 
 // Runs the command on a file with this text.
 fn ratify(text: Str, options: Str = "") -> CommandResult {
@@ -1009,11 +1009,9 @@ test "a stuck question is just as stuck below another" with scenarios {
   expect ratify(text, "--crash coast@1") == CommandResult { stdout }
 }
 
-// Runs a random council with random crashes, audits all that's printed, and returns it.
-fn audited_run(seed: Int, loss: Loss) -> Text {
-  var rng = random.new(seed)
-  sample = random_sample(edit rng)
-  var options = "--seed {seed} --loss {loss}", crash_ticks = List<Int?>()
+// Returns the options for some random crashes, and each chapter's tick.
+fn random_crashes(sample: Sample, edit rng: random.Rng) -> (Text, List<Int?>) {
+  var options = "", crash_ticks = List<Int?>()
   for name in sample.names {
     var tick: Int? = if rng.chance(0.2) { rng.below(15) } else { none }
     if tick is none and rng.chance(0.05) { tick = rng.between(15, 50) }  // For further ballots.
@@ -1021,6 +1019,15 @@ fn audited_run(seed: Int, loss: Loss) -> Text {
     crash_ticks.push(tick)
   }
 
+  (options, crash_ticks)
+}
+
+// Runs a random council with random crashes, audits all that's printed, and returns it.
+fn audited_run(seed: Int, loss: Loss) -> Text {
+  var rng = random.new(seed)
+  sample = random_sample(edit rng)
+  (crashes, crash_ticks) = random_crashes(sample, edit rng)
+  options = "--seed {seed} --loss {loss}{crashes}"
   outcome = ratify(sample.text, "{options} --trace")
   expect outcome.stderr == ""
   if model.has_disjoint_quorums(sample.slices) {
@@ -1050,6 +1057,26 @@ test "a run repeats exactly, and --trace only adds the traces" (seed: Int, loss:
   blocks =
     traced.stdout.trim_end().split_text("\n\n").filter(block => not block.starts_with("  Tick"))
   expect ratify(sample.text, options).stdout == blocks.join("\n\n") + "\n"
+}
+
+test "in any order, each question prints what it would in a file of its own" (seed: Int, loss: Loss)
+    with scenarios {
+  var rng = random.new(seed)
+  var sample = random_sample(edit rng)
+  while model.has_disjoint_quorums(sample.slices) { sample = random_sample(edit rng) }
+  options = "--seed {seed} --loss {loss}{random_crashes(sample, edit rng).0} --trace"
+  parts = sample.text.split_text("question ").list()
+  var questions = parts[1..].map(rest => "question {rest}")
+  rng.shuffle(edit questions)
+
+  chapters = parts[0]
+  approval = ratify(chapters).stdout
+  alone = questions.map(question => {
+    "{ratify(chapters + question, options).stdout.trim_prefix(approval)}"
+  })
+
+  expect ratify(chapters + questions.join(""), options)
+    == CommandResult { stdout: approval + alone.join("") }
 }
 
 // Some kinds of line are rare, so this runs enough councils to be sure of auditing each.
