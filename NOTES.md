@@ -33,6 +33,7 @@
 10. If nobody crashes and ballot 1 is stuck, every chapter confirms the first fallback that a whole
     quorum voted for or would settle for, if there is one.
 11. An ordinary fallback is skipped whenever another proposal is in doubt.
+12. What's printed under a question doesn't depend on the file's other questions, or on their order.
 
 ## Other rules
 - A chapter is in its own slices.

@@ -40,7 +40,7 @@ The first run prints:
       delta    sidewalk:both=yes  stuck: no quorum voted the same way
       fjords   footway=sidewalk   stuck: no quorum voted the same way
       isles    footway=sidewalk   stuck: no quorum voted the same way
-    Nothing was confirmed. Settled at tick 9, with 11 of 60 messages lost.
+    Nothing was confirmed. Settled at tick 10, with 14 of 90 messages lost.
 
 The last is rejected, and shows two quorums that share no chapter.
 
@@ -63,6 +63,9 @@ so:
 
 Nodes keep repeating themselves, and a ballot ends only when no message could help. So loss slows a
 vote down, but only a crash or the lack of a quorum's votes leaves it stuck.
+
+A question prints the same wherever it is in the file, and whatever else is asked. So you can copy
+it, with the chapters, into a file of its own to study it.
 
 The exit code is 0 after a vote, even a stuck one, 1 if the trust is rejected, 2 for a mistake in
 the file or the options, and 3 if the report couldn't be written. A closed pipe, as after `| head`,
@@ -97,15 +100,15 @@ fallback in turn gets a ballot on its proposal alone. A running chapter votes fo
 line, voted for it in ballot 1 or accepted it earlier. With `fallback footway=sidewalk: coast delta`
 at the end of examples/council.txt, the stuck vote above is followed by:
 
-    Ballot 2, from tick 10: footway=sidewalk
+    Ballot 2, from tick 11: footway=sidewalk
       Chapter  Vote              Result
       alps     footway=sidewalk  confirmed footway=sidewalk by quorum {alps, coast, delta}
       baltic   footway=sidewalk  confirmed footway=sidewalk by quorum {alps, baltic, coast}
       coast    footway=sidewalk  confirmed footway=sidewalk by quorum {baltic, coast, delta}
       delta    footway=sidewalk  confirmed footway=sidewalk by quorum {alps, coast, delta}
-      fjords   footway=sidewalk  confirmed footway=sidewalk by quorum {alps, baltic, coast, fjords}
+      fjords   footway=sidewalk  confirmed footway=sidewalk by quorum {baltic, coast, delta, fjords}
       isles    footway=sidewalk  confirmed footway=sidewalk by quorum {alps, baltic, coast, fjords, isles}
-    6 of 6 confirmed footway=sidewalk. Settled at tick 22, with 21 of 120 messages lost.
+    6 of 6 confirmed footway=sidewalk. Settled at tick 23, with 20 of 110 messages lost.
 
 The ticks count on, but the chapters start each ballot with nothing heard or accepted. One that
 crashed in an earlier ballot is shown as `absent`.
@@ -209,4 +212,6 @@ The compiler also checks that the program reads no clock and no random numbers b
 - That nodes keep sending, so that a ballot ends, up to the largest council at 99% loss.
 - How often nodes send and how many messages are lost, on a few fixed runs.
 - That the same file, options and seed give the same output.
+- That each question prints what it would in a file of its own, for random councils, crashes and
+  orders of questions.
 - The exit codes.

@@ -70,8 +70,9 @@ fn run(business: Agenda, faults: Faults, options: Options) -> u8 fails io.Error 
 
   io.with_stdout(print => {
     print(report.approval(business))
-    for index, (title, question) in business.questions.into_list() {
-      var ballots = Ballots(council, question, faults, random.stream(options.seed, index))
+    for title, question in business.questions {
+      // Each question starts from the same seed, so that it can be studied in a file of its own.
+      var ballots = Ballots(council, question, faults, random.new(options.seed))
       print(report.question_heading(title))
       print(latest_ballot(business, question, ballots, options))
       while ballots.take_fallback() is some(turn) {

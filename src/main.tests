@@ -71,7 +71,7 @@ test "each question's confirmations, quorums and stuck votes are printed" with s
       a        x     stuck: no quorum voted the same way
       b        y     stuck: no quorum voted the same way
       c        -     stuck: no quorum voted the same way
-    Nothing was confirmed. Settled at tick 7, with 2 of 12 messages lost.
+    Nothing was confirmed. Settled at tick 6, with 2 of 12 messages lost.
 
     """
   expect ratify(trio) == CommandResult { stdout }
@@ -324,7 +324,7 @@ test "a crash is late only if it's due after its own question settled" with scen
       delta    sidewalk:both=yes  stuck: no quorum voted the same way
       fjords   footway=sidewalk   stuck: no quorum voted the same way
       isles    footway=sidewalk   stuck: no quorum voted the same way
-    Nothing was confirmed. Settled at tick 9, with 11 of 60 messages lost.
+    Nothing was confirmed. Settled at tick 10, with 14 of 90 messages lost.
     The crash of alps at tick 21 came too late to happen.
     The crash of isles at tick 20 came too late to happen.
 
@@ -409,17 +409,17 @@ test "a split vote gets a further ballot, and a confirmed one doesn't" with scen
       delta    sidewalk:both=yes  stuck: no quorum voted the same way
       fjords   footway=sidewalk   stuck: no quorum voted the same way
       isles    footway=sidewalk   stuck: no quorum voted the same way
-    Nothing was confirmed. Settled at tick 9, with 11 of 60 messages lost.
+    Nothing was confirmed. Settled at tick 10, with 14 of 90 messages lost.
 
-    Ballot 2, from tick 10: footway=sidewalk
+    Ballot 2, from tick 11: footway=sidewalk
       Chapter  Vote              Result
       alps     footway=sidewalk  confirmed footway=sidewalk by quorum \{alps, coast, delta}
       baltic   footway=sidewalk  confirmed footway=sidewalk by quorum \{alps, baltic, coast}
       coast    footway=sidewalk  confirmed footway=sidewalk by quorum \{baltic, coast, delta}
       delta    footway=sidewalk  confirmed footway=sidewalk by quorum \{alps, coast, delta}
-      fjords   footway=sidewalk  confirmed footway=sidewalk by quorum \{alps, baltic, coast, fjords}
+      fjords   footway=sidewalk  confirmed footway=sidewalk by quorum \{baltic, coast, delta, fjords}
       isles    footway=sidewalk  confirmed footway=sidewalk by quorum \{alps, baltic, coast, fjords, isles}
-    6 of 6 confirmed footway=sidewalk. Settled at tick 22, with 21 of 120 messages lost.
+    6 of 6 confirmed footway=sidewalk. Settled at tick 23, with 20 of 110 messages lost.
 
     """
   expect ratify(six_chapters + questions) == CommandResult { stdout }

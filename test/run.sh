@@ -57,6 +57,14 @@ mv out first
 expect_exit 0 "$PROGRAM" largest --loss 99
 cmp first out
 
+# A file's questions all start from one seed, so it takes other seeds to lose other messages.
+head -n 16 largest > pair
+for seed in $(seq 2 50); do
+  expect_exit 0 "$PROGRAM" pair --loss 99 --seed "$seed"
+  test "$(grep -c '^10 of 10 confirmed x' out)" = 1
+  test "$(grep -c 'stuck: no quorum voted the same way' out)" = 10
+done
+
 # The same council takes 50 fallbacks that are one voter short, and then one that has enough.
 {
   head -n 10 largest
