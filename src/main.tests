@@ -971,6 +971,67 @@ test "despite a rival's acceptance, a unanimous ballot that accepts nothing is h
   expect not stdout.contains("accepted y") and not stdout.contains("confirmed y")
 }
 
+test "a unanimous fallback's skip names the acceptance, and not a doubt about another proposal"
+    with scenarios {
+  council = """
+    chapter a: b | c
+    chapter b: a | c
+    chapter c: a | b
+    question Q
+    proposal x: b
+    proposal y: a c
+    proposal z:
+    fallback z: a b c
+    """
+  stdout = """
+    Trust is sound: 3 chapters, and no two quorums are disjoint.
+
+    Question: Q
+      Chapter  Vote  Result
+      a        y     accepted y by quorum \{a, c}, then stuck: crashes keep \{b} from accepting
+      b        x     stuck: crashes keep \{b} from accepting
+      c        y     crashed at tick 2
+    Nothing was confirmed. Settled at tick 7, with 5 of 12 messages lost.
+
+    No ballot on z: a has already accepted y.
+
+    """
+  expect ratify(council, "--loss 50 --seed 938 --crash c@2") == CommandResult { stdout }
+}
+
+test "a crashed chapter's acceptance stops a unanimous fallback, and a doubt an ordinary one"
+    with scenarios {
+  questions = """
+    question Q
+    proposal x: alps baltic coast
+    proposal y: delta fjords isles
+    proposal z:
+    fallback y: alps baltic coast
+    fallback z: alps baltic delta
+    """
+  stdout = """
+    Trust is sound: 6 chapters, and no two quorums are disjoint.
+
+    Question: Q
+      Chapter  Vote  Result
+      alps     x     stuck: crashes keep \{alps, baltic, delta} from accepting
+      baltic   x     stuck: crashes keep \{alps, baltic, delta} from accepting
+      coast    x     accepted x by quorum \{alps, baltic, coast}, then crashed at tick 5
+      delta    y     stuck: crashes keep \{alps, baltic, delta} from accepting
+      fjords   y     stuck: crashes keep \{alps, baltic, delta, fjords} from accepting
+      isles    y     accepted x by blocking set \{coast}, then stuck: each of its quorums has a crashed chapter
+    Nothing was confirmed. Settled at tick 39, with 136 of 215 messages lost.
+    The crash of delta at tick 40 came too late to happen.
+
+    No ballot on y: coast has already accepted x.
+
+    No ballot on z: the running chapters can't rule out that quorum \{alps, baltic, coast} voted for x.
+
+    """
+  expect ratify(six_chapters + questions, "{half_accepting} --crash delta@40")
+    == CommandResult { stdout }
+}
+
 test "a stuck question is just as stuck below another" with scenarios {
   questions = """
     question P
