@@ -30,10 +30,6 @@ data Blocks { unread: List<Text> }
 
 fn Blocks.next(edit self) -> Text { @unread.pop() else panic("the output ends too soon") }
 
-fn Blocks.is_at_skip_of(self, proposal: Str) -> Bool {
-  @unread.last() is some(block) and block.starts_with("No ballot on {proposal}: ")
-}
-
 fn expect_true_ballots(
   sample: Sample,
   question: Question,
@@ -49,9 +45,13 @@ fn expect_true_ballots(
       proposal != fallback.proposal and held.any(ballot => ballot.leaves_in_doubt(proposal))
     })
 
-    if rival is some(doubted)
-        and (not is_unanimous(question, fallback)
-          or (could_contradict(held, fallback) and blocks.is_at_skip_of(fallback.proposal))) {
+    if is_unanimous(question, fallback) {
+      if first_acceptance_against(held, fallback.proposal) is some((name, accepted)) {
+        expect blocks.next().trim_end()
+          == "No ballot on {fallback.proposal}: {name} has already accepted {accepted}."
+        continue
+      }
+    } else if rival is some(doubted) {
       expect_true_skip(held, fallback.proposal, doubted, blocks.next().trim_end())
       continue
     }
@@ -78,14 +78,15 @@ fn is_unanimous(question: Question, fallback: Fallback) -> Bool {
   listed.size == question.votes.size
 }
 
-// Another proposal was accepted, and a quorum is left to vote for this one. Whether it would be
-// accepted before more chapters crash is up to the network, which the model doesn't have. So a skip
-// is allowed here, and expect_one_result judges a ballot that's held instead.
-fn could_contradict(held: [Replay], fallback: Fallback) -> Bool {
-  last = held[held.size - 1]
-  voters = last.running().filter(id => not last.is_down_by(id, last.tick + 1))
-  acceptances(held).any(proposal => proposal != fallback.proposal)
-    and not model.largest_quorum(last.sample.slices, voters).is_empty()
+// The first chapter in the file that accepted another proposal in any ballot, and that proposal.
+fn first_acceptance_against(held: [Replay], proposal: Str) -> (Text, Text)? {
+  for id, name in held[0].sample.names {
+    for ballot in held {
+      if ballot.standings[id].accepted is some(other) and other != proposal { return (name, other) }
+    }
+  }
+
+  none
 }
 
 fn acceptances(held: [Replay]) -> List<Text> {

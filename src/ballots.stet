@@ -254,12 +254,9 @@ pub fn Ballots.take_fallback(edit self) -> Turn? {
     }
   }
 
-  // Doubt alone never skips a unanimous one. It takes a rival's acceptance, and a ballot that would
-  // add another.
-  claim if result is some(:skipped(proposal, _))
-      and lists_everyone(old self, @fallbacks[old @taken]) {
-    trial = (old self).next_ballot((old self).votes_on(@fallbacks[old @taken]))
-    has_a_rival(@accepted, proposal) and has_an_acceptance(trial)
+  // A unanimous one is skipped exactly when some chapter has accepted another proposal.
+  claim if result is some(turn) and lists_everyone(old self, @fallbacks[old @taken]) {
+    (turn is :skipped(_, _)) == has_a_rival(old @accepted, @fallbacks[old @taken].proposal)
   }
 
   // Only real acceptances are remembered.

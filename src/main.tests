@@ -2,7 +2,7 @@
 import server/scenarios { CommandResult, run_command }
 import ./audit
 import ./model
-import ./samples { Sample, random_sample }
+import ./samples { Sample, majority_sample, random_sample }
 
 // Runs the command on a file with this text.
 fn ratify(text: Str, options: Str = "") -> CommandResult {
@@ -1071,10 +1071,10 @@ test "a stuck question is just as stuck below another" with scenarios {
 }
 
 // Returns the options for some random crashes, and each chapter's tick.
-fn random_crashes(sample: Sample, edit rng: random.Rng) -> (Text, List<Int?>) {
+fn random_crashes(sample: Sample, edit rng: random.Rng, chance: F64 = 0.2) -> (Text, List<Int?>) {
   var options = "", crash_ticks = List<Int?>()
   for name in sample.names {
-    var tick: Int? = if rng.chance(0.2) { rng.below(15) } else { none }
+    var tick: Int? = if rng.chance(chance) { rng.below(15) } else { none }
     if tick is none and rng.chance(0.05) { tick = rng.between(15, 50) }  // For further ballots.
     if tick is some(due) { options.add(" --crash {name}@{due}") }
     crash_ticks.push(tick)
@@ -1138,6 +1138,24 @@ test "in any order, each question prints what it would in a file of its own" (se
 
   expect ratify(chapters + questions.join(""), options)
     == CommandResult { stdout: approval + alone.join("") }
+}
+
+// Few runs leave an acceptance unconfirmed, so most of these chapters crash.
+test "the reason that's given for a skip is true, and is enough to skip that fallback"
+    with scenarios {
+  var reports = List<Text>()
+  for seed in 0..500 {
+    var rng = random.new(seed)
+    sample = majority_sample(edit rng)
+    (crashes, crash_ticks) = random_crashes(sample, edit rng, 0.7)
+    stdout = ratify(sample.text, "--seed {seed} --loss {rng.below(60)}{crashes} --trace").stdout
+    audit.expect_true_report(sample, crash_ticks, stdout)
+    reports.push(stdout)
+  }
+
+  for wording in ["can't rule out", "Ballot 2"] {
+    expect reports.any(text => text.contains("has already accepted") and text.contains(wording))
+  }
 }
 
 // Some kinds of line are rare, so this runs enough councils to be sure of auditing each.

@@ -37,6 +37,20 @@ pub fn random_sample(edit rng: random.Rng) -> Sample {
   sample
 }
 
+// Any majority of this council is a quorum, so crashes often leave its one question half accepted.
+pub fn majority_sample(edit rng: random.Rng) -> Sample {
+  var sample = Sample { names: chapter_names[..rng.between(3, 5)], slices: [] }
+  everyone = List.filled_by(sample.names.size, id => id)
+  for id, name in sample.names {
+    peers = everyone.filter(peer => peer != id)
+    sample.slices.push(picks(peers, everyone.size / 2))
+    sample.text.add("chapter {name}: {everyone.size / 2} of {sample.spaced(peers)}\n")
+  }
+
+  sample.add_question(0.3, edit rng, unanimity: 0.7)
+  sample
+}
+
 // Some of the lists of peers become a slice each, and the rest the pool of an `N of`.
 fn Sample.add_chapter(edit self, lists: [List<Int>], edit rng: random.Rng) {
   id = @slices.size
@@ -66,8 +80,9 @@ fn picks(pool: [Int], count: Int) -> List<List<Int>> {
   picks(pool[1..], count - 1).map(rest => [first] + rest) + picks(pool[1..], count)
 }
 
-// `lean` is how strongly the votes lean toward one proposal, so that it has a quorum.
-fn Sample.add_question(edit self, lean: F64, edit rng: random.Rng) {
+// `lean` is how strongly the votes lean toward one proposal, so that it has a quorum. `unanimity`
+// is the chance that a fallback is made to list everyone.
+fn Sample.add_question(edit self, lean: F64, edit rng: random.Rng, unanimity: F64 = 0.2) {
   number = @questions.size
   proposals = List.filled_by(rng.between(1, 3), at => "tag:{number}={at}")
   favorite = rng.below(proposals.size)
@@ -84,7 +99,7 @@ fn Sample.add_question(edit self, lean: F64, edit rng: random.Rng) {
     @text.add("proposal {proposal}: {@spaced(voters)}\n")
   }
 
-  fallbacks = @random_fallbacks(proposals, votes, edit rng)
+  fallbacks = @random_fallbacks(proposals, votes, unanimity, edit rng)
   for fallback in fallbacks {
     @text.add("fallback {fallback.proposal}: {@spaced(fallback.willing)}\n")
   }
@@ -96,13 +111,14 @@ fn Sample.random_fallbacks(
   self,
   proposals: [Text],
   votes: [Text?],
+  unanimity: F64,
   edit rng: random.Rng,
 ) -> List<Fallback> {
   var fallbacks = List<Fallback>()
   for proposal in proposals {
     if rng.chance(0.3) { continue }
     support = rng.float()
-    is_unanimous = rng.chance(0.2)
+    is_unanimous = rng.chance(unanimity)
     willing = model.everyone(@slices).filter(id => {
       rng.chance(support) or (is_unanimous and votes[id] != proposal)
     })
