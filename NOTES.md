@@ -1,18 +1,7 @@
 # Notes
 
 ## Open questions
-- **May a unanimous fallback overturn an acceptance?** Its ticket gives it a ballot whatever is in
-  doubt, but a stuck ballot can leave a proposal accepted, and rule 2 forbids accepting a second.
-  With the example council, `--loss 60 --seed 29 --crash coast@5` and these lines, coast and isles
-  accept x in ballot 1, and a ballot on y would then be confirmed:
-
-      proposal x: alps baltic coast
-      proposal y: delta fjords isles
-      fallback y: alps baltic coast
-
-  The ticket doesn't name rule 2, so the rule is kept, and just the ballots that would break it are
-  skipped. To tell which, the simulator tries the ballot unseen, as no real chapter could. The owner
-  may prefer to skip after any rival's acceptance, or to limit rule 2 to confirmations.
+None.
 
 ## Rules that must always hold
 1. A trust setup with two disjoint quorums is rejected, and the two groups shown really are
@@ -34,6 +23,7 @@
     quorum voted for or would settle for, if there is one.
 11. An ordinary fallback is skipped whenever another proposal is in doubt.
 12. What's printed under a question doesn't depend on the file's other questions, or on their order.
+13. The reason that's given for a skip is true, and is enough to skip that fallback.
 
 ## Other rules
 - A chapter is in its own slices.
@@ -52,12 +42,11 @@
   no voters. A later crash doesn't reopen an earlier ballot, and a doubt lasts for the question.
 - A fallback is unanimous if the file lists every chapter, even one that has crashed, on its line or
   on its proposal's own line. Any other is ordinary. Having accepted the proposal doesn't count.
-- A unanimous fallback is skipped only if some chapter, running or crashed, has accepted another
-  proposal, and some chapter would accept this one in its ballot. If crashes would keep everyone
-  from accepting, the ballot is held. It clears no doubt, and can add its own.
-- A skipped fallback of either kind takes no number and no ticks. Its line names the first other
-  proposal in the file that's in doubt, whichever came into doubt first or was accepted, and a
-  quorum from the first ballot that put it in doubt, with nobody to spare.
+- A unanimous fallback is skipped exactly when some chapter, running or crashed, has accepted
+  another proposal. Its ballot clears no doubt, and can add its own.
+- A skipped fallback of either kind takes no number and no ticks. An ordinary one's line names the
+  first other proposal in the file that's in doubt, whichever came into doubt first or was accepted,
+  and a quorum from the first ballot that put it in doubt, with nobody to spare.
 - A chapter that crashed in an earlier ballot has `-` as its vote and `absent` as its result, and
   isn't in the trace. One that crashes at a ballot's first tick crashed in that ballot.
 - A crash is for good. What the chapter sent before it may still arrive, and what it had confirmed

@@ -123,9 +123,11 @@ A fallback is *unanimous*, and not ordinary, if every chapter is on its line or 
 line, even those that have crashed. Doubt alone doesn't stop its ballot. That ballot clears no
 doubt, and may add its own.
 
-Even so, two proposals are never both accepted. If a chapter accepted another proposal in an earlier
-ballot, a unanimous fallback is skipped in the same words, unless crashes would keep everyone from
-accepting it. The simulator finds that out by trying the ballot unseen.
+Even so, an acceptance is never overturned. A unanimous fallback is skipped exactly when some chapter
+accepted another proposal in an earlier ballot. The line names the first such chapter in the file,
+running or crashed:
+
+    No ballot on sidewalk=separate: coast has already accepted footway=sidewalk.
 
 ## What's proved
 
@@ -135,16 +137,16 @@ order in which messages arrive or are lost and chapters crash:
 - Trust is rejected exactly when it has two disjoint quorums, and the two that come with the
   rejection are such a pair, with nobody to spare. A vote can only be held under trust that has
   passed.
-- Across all of a question's ballots, no two different proposals are ever accepted or confirmed. For
-  unanimous fallbacks, the chapters' own rules don't ensure this. The simulator checks it, by trying
-  the ballot unseen whenever another proposal has been accepted.
+- Across all of a question's ballots, no two different proposals are ever accepted or confirmed.
 - If nobody crashes and ballot 1 is stuck, every chapter confirms the first fallback that a whole
   quorum voted for or would settle for, if there is one.
 - Fallbacks are taken in order, until some chapter has confirmed. An ordinary one is skipped exactly
-  when another proposal is in doubt. A unanimous one is only skipped if another proposal has been
-  accepted, and its own would be too. No ballot clears a doubt.
-- A skip names another proposal, and a quorum that put it in doubt. That quorum contains a full
-  slice for each of its members, and has nobody to spare.
+  when another proposal is in doubt. A unanimous one is skipped exactly when another proposal has
+  been accepted. No ballot clears a doubt.
+- An ordinary fallback's skip names another proposal, and a quorum that put it in doubt. That quorum
+  contains a full slice for each of its members, and has nobody to spare.
+- A unanimous fallback's skip names another proposal, and the first chapter in the file that
+  accepted it in any earlier ballot.
 - A further ballot begins on the tick after the last one settled. The chapters that crashed earlier
   are absent. A running chapter votes exactly when it's on the fallback's line, voted for the
   proposal in ballot 1 or accepted it earlier.
@@ -199,8 +201,7 @@ The compiler also checks that the program reads no clock and no random numbers b
   mistyped first words and names that print alike are drawn at random too, and long files are timed.
 - Putting the results into words. For random councils and crashes, the printed trace is replayed
   against a separate model, and each heading, row, stuck reason, count of confirmations and skipped
-  ballot has to match it. The model has no network, so once another proposal has been accepted, it
-  lets a unanimous fallback be skipped whenever a quorum is still running.
+  ballot has to match it.
 - That a further ballot runs just as a first one would, only later.
 - That a skipped ballot names the first of the other proposals in doubt, with a quorum from the
   first ballot that put it there.

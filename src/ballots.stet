@@ -34,8 +34,8 @@ pub type Ballots {
     }
   }
   claim agree(@accepted)
-  // That's because whatever has been accepted is in doubt, which keeps its rivals off any ballot
-  // that would accept them.
+  // That's because whatever has been accepted is in doubt, which stops its rivals' ordinary
+  // fallbacks. The acceptance itself stops their unanimous ones.
   claim if not @fallbacks.is_empty() { are_in_doubt(@accepted, @doubts) }
   claim every doubt in @doubts {
     is_quorum(@latest.federation.council.trust, doubt.quorum)
@@ -84,10 +84,6 @@ spec fn has_no_crash(run: Run) -> Bool { is_everyone(run.federation.council.trus
 
 spec fn has_a_confirmation(run: Run) -> Bool {
   any id: Chapter { run.federation.nodes[id].confirmation is not none }
-}
-
-spec fn has_an_acceptance(run: Run) -> Bool {
-  any id: Chapter { run.federation.nodes[id].stance().accepted is not none }
 }
 
 spec fn has_a_rival(accepted: Votes, proposal: Proposal) -> Bool {
@@ -144,7 +140,10 @@ spec fn vote_on(ballots: Ballots, fallback: Fallback, id: Chapter) -> Proposal? 
 }
 
 // What became of the fallback for a proposal.
-pub type Turn = held(Proposal) | skipped(Proposal, Doubt)
+pub type Turn = held(Proposal) | skipped(Proposal, SkipReason)
+
+// A doubt stops an ordinary fallback. It takes an acceptance to stop a unanimous one.
+pub type SkipReason = in_doubt(Doubt) | accepted(Chapter, Proposal)
 
 // Holds ballot 1.
 pub fn Ballots.new(
@@ -215,12 +214,23 @@ pub fn Ballots.take_fallback(edit self) -> Turn? {
     }
   }
 
-  // A skipped ballot is put down to another proposal, and a quorum with nobody to spare.
-  claim if result is some(:skipped(proposal, doubt)) {
-    doubt.proposal != proposal
+  // Only an ordinary fallback's skip is put down to a doubt. That's about another proposal, and has
+  // a quorum with nobody to spare.
+  claim if result is some(:skipped(proposal, :in_doubt(doubt))) {
+    not lists_everyone(old self, @fallbacks[old @taken])
+      and doubt.proposal != proposal
       and @doubts.has(doubt)
       and is_quorum(@latest.federation.council.trust, doubt.quorum)
       and has_nobody_to_spare(@latest.federation.council.trust, doubt.quorum, Group {})
+  }
+
+  // Only a unanimous one's is put down to an acceptance. That's of another proposal, by the first
+  // chapter in the file that has accepted anything.
+  claim if result is some(:skipped(proposal, :accepted(id, rival))) {
+    lists_everyone(old self, @fallbacks[old @taken])
+      and rival != proposal
+      and @accepted[id] == rival
+      and every earlier in 0..id { @accepted[earlier] is none }
   }
 
   // Each ballot begins on the tick after the last one settled, so no crash falls between two.
@@ -281,13 +291,13 @@ pub fn Ballots.take_fallback(edit self) -> Turn? {
   if @is_decided() { return none }
   fallback = try @fallbacks.get(@taken)
   proposal = fallback.proposal
-  if @reason_to_skip(fallback) is some(doubt) {
+  if @reason_to_skip(fallback) is some(reason) {
     @taken += 1
-    return :skipped(proposal, doubt)
+    return :skipped(proposal, reason)
   }
 
   votes = @votes_on(fallback)
-  next = @next_ballot(votes)
+  next = simulation.run(@latest.federation.council, votes, @latest.faults, @rng, @latest.tick + 1)
   doubts = with_doubts(@doubts, next, proposal, proposal + 1)
   accepted = with_acceptances(@accepted, next)
   proof a_safe_ballot_keeps_one_result(self, proposal, next, doubts, accepted)
@@ -311,11 +321,13 @@ fn Ballots.is_decided(self) -> Bool {
   @latest.federation.nodes.any(node => node.confirmation is not none)
 }
 
-// Doubt alone doesn't stop a unanimous fallback, but not even that may get a second proposal
-// accepted.
-fn Ballots.reason_to_skip(self, fallback: Fallback) -> Doubt? {
-  rival = try @doubts.first_where(doubt => doubt.proposal != fallback.proposal)
-  if @is_unanimous(fallback) and not @would_contradict(fallback) { none } else { rival }
+fn Ballots.reason_to_skip(self, fallback: Fallback) -> SkipReason? {
+  if @is_unanimous(fallback) {
+    id = try @accepted.find_where(made => made is some(rival) and rival != fallback.proposal)
+    @accepted[id].map(rival => :accepted(id, rival))
+  } else {
+    :in_doubt(try @doubts.first_where(doubt => doubt.proposal != fallback.proposal))
+  }
 }
 
 fn Ballots.is_unanimous(self, fallback: Fallback) -> Bool {
@@ -327,18 +339,6 @@ fn Ballots.is_unanimous(self, fallback: Fallback) -> Bool {
   }
 
   true
-}
-
-// Another proposal has been accepted, and this one would be too. Crashes during its ballot may
-// prevent that, so the simulator has to try it.
-fn Ballots.would_contradict(self, fallback: Fallback) -> Bool {
-  if @accepted.all(made => made is none or made == fallback.proposal) { return false }
-  trial = @next_ballot(@votes_on(fallback))
-  trial.federation.nodes.any(node => node.stance().accepted is not none)
-}
-
-fn Ballots.next_ballot(self, votes: Votes) -> Run {
-  simulation.run(@latest.federation.council, votes, @latest.faults, @rng, @latest.tick + 1)
 }
 
 fn Ballots.votes_on(self, fallback: Fallback) -> Votes {

@@ -44,7 +44,8 @@ test "a fallback is skipped while another proposal is in doubt, but not while it
   faults.crash_ticks[3] = 0
   var ballots =
     first_ballot("proposal x: a b\nproposal y: c\nfallback y: a b\nfallback x: c", faults)
-  expect ballots.take_fallback() == :skipped(1, Doubt { proposal: 0, quorum: Group.of([0, 1, 3]) })
+  expect ballots.take_fallback()
+    == :skipped(1, :in_doubt(Doubt { proposal: 0, quorum: Group.of([0, 1, 3]) }))
   expect ballots.number == 1 and not ballots.is_at_last()
   expect ballots.take_fallback() == :held(0) and ballots.confirmed() == [0, 0, 0, none]
 }
@@ -96,7 +97,8 @@ test "one missing chapter makes a fallback ordinary, even if it abstained or has
   line = each("b c d", "a b d", "a b c")
   var ballots = first_ballot("proposal x: a b\nproposal y:\nfallback y: {line}", crashing([(3, 0)]))
   expect ballots.is_at_last()
-  expect ballots.take_fallback() == :skipped(1, Doubt { proposal: 0, quorum: Group.of([0, 1, 3]) })
+  expect ballots.take_fallback()
+    == :skipped(1, :in_doubt(Doubt { proposal: 0, quorum: Group.of([0, 1, 3]) }))
 }
 
 test "a stuck unanimous ballot clears no doubt, and its own takes its place in the file's order" {
@@ -113,12 +115,12 @@ test "a stuck unanimous ballot clears no doubt, and its own takes its place in t
   about_x = Doubt { proposal: 0, quorum: Group.of([0, 1, 2]) }
   about_y = Doubt { proposal: 1, quorum: Group.of([0, 1, 3]) }
   expect ballots.take_fallback() == :held(0) and ballots.doubts == [about_x, about_y]
-  expect ballots.take_fallback() == :skipped(2, about_x)
-  expect ballots.take_fallback() == :skipped(1, about_x)
+  expect ballots.take_fallback() == :skipped(2, :in_doubt(about_x))
+  expect ballots.take_fallback() == :skipped(1, :in_doubt(about_x))
 }
 
 // Few runs leave an acceptance unconfirmed, so this tries enough to meet each kind of outcome.
-test "a unanimous fallback is skipped just when its ballot would accept a second proposal" {
+test "a unanimous fallback is skipped just when a rival was accepted, whatever its ballot would do" {
   lines = "proposal x: a b c\nproposal y:\nproposal z:\nfallback y: a b c d\nfallback z: a b c d"
   var outcomes = Set<(Bool, Bool)>()
   for seed in 0..500 {
@@ -132,7 +134,7 @@ test "a unanimous fallback is skipped just when its ballot would accept a second
       start = ballots.latest.tick + 1
       alone = simulation.run(Council(three_of_four()), votes, faults, random.new(1), start)
       turn = ballots.take_fallback() else break
-      expect (turn is :skipped(_, _)) == (is_any_accepted and traces_an_acceptance(alone))
+      expect (turn is :skipped(_, _)) == is_any_accepted
       _ = outcomes.add((is_any_accepted, traces_an_acceptance(alone)))
       if traces_an_acceptance(ballots.latest) { is_any_accepted = true }
     }

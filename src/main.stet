@@ -81,7 +81,7 @@ fn run(business: Agenda, faults: Faults, options: Options) -> u8 fails io.Error 
             print(report.ballot_heading(question, proposal, ballots))
             print(latest_ballot(business, question, ballots, options))
           }
-          :skipped(proposal, doubt) => print(report.skipped(business, question, proposal, doubt))
+          :skipped(proposal, reason) => print(report.skipped(business, question, proposal, reason))
         }
       }
     }

@@ -955,19 +955,25 @@ test "a unanimous fallback is skipped if it would be the second proposal accepte
     Nothing was confirmed. Settled at tick 39, with 136 of 215 messages lost.
     The crash of delta at tick 500 came too late to happen.
 
-    No ballot on y: the running chapters can't rule out that quorum \{alps, baltic, coast} voted for x.
+    No ballot on y: coast has already accepted x.
 
     """
   stdout = ratify(six_chapters + half_accepted, "{half_accepting} --crash delta@500").stdout
-  expect stdout.count("accepted x") == 2 and stdout.ends_with(ending)
+  expect stdout.count("accepted x by") == 2 and stdout.ends_with(ending)
 }
 
-test "despite a rival's acceptance, a unanimous ballot that accepts nothing is held"
+test "after a rival's acceptance, even a unanimous ballot that would accept nothing is skipped"
     with scenarios {
   tick = each(40, 41, 46)
+  ending = """
+    The crash of delta at tick {tick} came too late to happen.
+
+    No ballot on y: coast has already accepted x.
+
+    """
   stdout = ratify(six_chapters + half_accepted, "{half_accepting} --crash delta@{tick}").stdout
-  expect stdout.count("accepted x") == 2 and stdout.contains("Ballot 2, from tick 40: y")
-  expect stdout.contains("crashed at tick {tick}") and not stdout.contains("too late")
+  expect stdout.count("accepted x by") == 2 and not stdout.contains("Ballot 2")
+  expect stdout.ends_with(ending)
   expect not stdout.contains("accepted y") and not stdout.contains("confirmed y")
 }
 
@@ -1030,6 +1036,14 @@ test "a crashed chapter's acceptance stops a unanimous fallback, and a doubt an 
     """
   expect ratify(six_chapters + questions, "{half_accepting} --crash delta@40")
     == CommandResult { stdout }
+}
+
+test "an acceptance is still named after a ballot from which its chapter was absent"
+    with scenarios {
+  text = six_chapters + half_accepted.replace("fallback y", "fallback x:\nfallback y")
+  stdout = ratify(text, half_accepting).stdout
+  expect stdout.contains("Ballot 2, from tick 40: x") and stdout.count("accepted x by") == 2
+  expect stdout.ends_with("\nNo ballot on y: coast has already accepted x.\n")
 }
 
 test "a stuck question is just as stuck below another" with scenarios {

@@ -1,9 +1,8 @@
 // Puts results into words.
 import unicode
 import ./agenda { Agenda, Question, no_vote }
-import ./ballots { Ballots }
+import ./ballots { Ballots, SkipReason }
 import ./council { Split }
-import ./doubt { Doubt }
 import ./group { Chapter, Group }
 import ./history { Action }
 import ./node { Acceptance, Confirmation, Proposal }
@@ -29,12 +28,13 @@ pub fn ballot_heading(question: Question, proposal: Proposal, ballots: Ballots) 
   "\nBallot {ballots.number}, from tick {ballots.latest.start}: {question.proposals[proposal]}\n"
 }
 
-pub fn skipped(agenda: Agenda, question: Question, proposal: Proposal, doubt: Doubt) -> Text {
-  """
+pub fn skipped(agenda: Agenda, question: Question, proposal: Proposal, reason: SkipReason) -> Text {
+  why = match reason {
+    :in_doubt(doubt) => "the running chapters can't rule out that quorum {braced(agenda, doubt.quorum)} voted for {question.proposals[doubt.proposal]}"
+    :accepted(id, rival) => "{agenda.names[id]} has already accepted {question.proposals[rival]}"
+  }
 
-    No ballot on {question.proposals[proposal]}: the running chapters can't rule out that quorum {braced(agenda, doubt.quorum)} voted for {question.proposals[doubt.proposal]}.
-
-    """
+  "\nNo ballot on {question.proposals[proposal]}: {why}.\n"
 }
 
 // The table and the summary of the latest ballot.

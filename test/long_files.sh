@@ -54,3 +54,9 @@ expect_soon 'many doubts' '^No ballot on last: .* voted for ref=000001' '--crash
   echo 'fallback last:'
 } > in
 expect_soon 'many unanimous ballots' '^No ballot on last: .* voted for ref=000001' '--crash b@0'
+
+# Here a accepts last, which stops every one of those ballots.
+sed 's/^proposal last: a$/proposal last: a b/' in > accepted
+mv accepted in
+expect_soon 'many unanimous skips' '^No ballot on ref=000001: a has already accepted last' \
+  '--loss 0 --crash b@1'

@@ -18,7 +18,7 @@ proof fn acceptances_agree_and_leave_doubt(run: Run) {
   }
 }
 
-// A ballot is safe if nothing else was accepted before it, or nothing is accepted in it.
+// A ballot is safe if nothing else was accepted before it.
 proof fn a_safe_ballot_keeps_one_result(
   before: Ballots,
   proposal: Proposal,
@@ -27,7 +27,7 @@ proof fn a_safe_ballot_keeps_one_result(
   accepted: Votes,
 ) {
   require not before.fallbacks.is_empty()
-  require not (has_a_rival(before.accepted, proposal) and has_an_acceptance(next))
+  require not has_a_rival(before.accepted, proposal)
   require every id: Chapter {
     if next.federation.nodes[id].stance().vote is some(cast) { cast == proposal }
   }
