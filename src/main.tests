@@ -1084,6 +1084,28 @@ test "a stuck question is just as stuck below another" with scenarios {
   expect ratify(text, "--crash coast@1") == CommandResult { stdout }
 }
 
+test "spaces around = don't make a rival proposal" with scenarios {
+  questions = """
+    question Which surface?
+    proposal surface=sett: alps baltic fjords
+    proposal surface = sett: coast delta isles
+    """
+  stderr = "ratify: line 10: surface = sett is already proposed for this question\n"
+  expect ratify("{six_chapters}\n{questions}") == CommandResult { exit_code: 2, stderr }
+}
+
+test "a space before ? doesn't make a new question" with scenarios {
+  council = """
+    chapter a: a
+    question Which surface?
+    proposal x: a
+    question Which surface{each(" ", "\u{a0}")}?
+    proposal y: a
+    """
+  stderr = "ratify: line 4: there's already a question with this title\n"
+  expect ratify(council) == CommandResult { exit_code: 2, stderr }
+}
+
 // Returns the options for some random crashes, and each chapter's tick.
 fn random_crashes(sample: Sample, edit rng: random.Rng, chance: F64 = 0.2) -> (Text, List<Int?>) {
   var options = "", crash_ticks = List<Int?>()
