@@ -220,6 +220,67 @@ test "a name is refused as a repeat exactly when it reads like an earlier one" (
   }
 }
 
+// The tab, and all of Unicode's spaces.
+const spaces = "\t \u{a0}\u{1680}\u{2000}\u{2001}\u{2002}\u{2003}\u{2004}\u{2005}\u{2006}\u{2007}"
+  + "\u{2008}\u{2009}\u{200a}\u{202f}\u{205f}\u{3000}"
+
+const invisibles = "\u{ad}\u{34f}\u{180e}\u{200b}\u{200c}\u{2060}\u{3164}\u{fe0f}\u{feff}\u{e0067}"
+
+// Any mix of spaces and invisible characters, which has a space just if it's asked to.
+fn random_gap(has_space: Bool, edit rng: random.Rng) -> Text {
+  var pools = List.filled<Text>(rng.below(3), invisibles)
+  if has_space { pools.grow_by(rng.between(1, 3), spaces) }
+  rng.shuffle(edit pools)
+  var gap = ""
+  for pool in pools {
+    gap.push_char(rng.choice(pool.char_list()) else panic("no characters"))
+  }
+
+  gap
+}
+
+fn with_gaps(parts: [Text], has_spaces: [Bool], edit rng: random.Rng) -> Text {
+  var text = copy parts[0]
+  for at, has_space in has_spaces { text.add(random_gap(has_space, edit rng) + parts[at + 1]) }
+  text
+}
+
+test "a space against none makes a new name, except next to = or ?" (seed: Int) {
+  var rng = random.new(seed)
+  pool: List<Text> = ["=", "=", "?", "?", "ref", "1", "\u{e9}", "-", "!", ";", "#"]
+  parts = List.filled_by<Text>(rng.between(2, 5), _ => pool[rng.below(pool.size)])
+  one = List.filled_by(parts.size - 1, _ => rng.chance(0.5))
+  other = one.map(_ => rng.chance(0.5))
+  var is_repeat = true
+  for at, has_space in one {
+    is_next_to_sign = parts[at..at + 2].any(part => part == "=" or part == "?")
+    if has_space != other[at] and not is_next_to_sign { is_repeat = false }
+  }
+
+  first = with_gaps(parts, one, edit rng)
+  second = with_gaps(parts, other, edit rng)
+  questions = "{sample}question {first}\nquestion {second}"
+  proposals = "{sample}proposal {first}:\nproposal {second}:"
+  if is_repeat {
+    expect parse(questions) fails :at_line(6, :repeated_question)
+    expect parse(proposals) fails :at_line(6, :repeated_proposal(_))
+  } else {
+    expect parse(questions) succeeds
+    expect parse(proposals) succeeds
+  }
+}
+
+test "a fallback has to have its proposal's spaces, even next to =" {
+  proposed = each("a=b", "a =b", "a = b")
+  named = each("a=b", "a =b", "a = b")
+  text = "{sample}proposal {proposed}:\nfallback {named}:"
+  if named == proposed {
+    expect parse(text).questions["Q"].proposals[1] == proposed
+  } else {
+    expect parse(text) fails :at_line(6, :unknown_proposal(_))
+  }
+}
+
 test "a random file is read as it was meant" (seed: Int) {
   var rng = random.new(seed)
   meant = random_sample(edit rng)
