@@ -66,8 +66,6 @@ None.
   the acceptance in the trace's words, with the trace's group.
 - A chapter's name is one word, with no digit at its start and no `:`, `|` or `@`. It has to be
   typed the same way wherever it's used.
-- Two chapters, two questions, or two proposals under one question can't have names that differ only
-  in spacing, in invisible characters or in how an accent was typed. Case and accents do count.
 - A proposal can't be called `-`, which is what's printed for no vote.
 - Lines end with LF or CR LF. Apart from tabs, a control character, a line separator or a mark that
   changes the text's direction is a mistake, even in a comment.

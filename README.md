@@ -93,6 +93,18 @@ A fallback is written like a proposal, and lists the chapters that would settle 
 proposal that's above it under the same question, typed the same way, which may be a compromise with
 no voters. A proposal can have only one.
 
+Two chapters, two questions, or two proposals under one question can't have the same name. In that
+check, the kind and number of spaces don't count, and nor does how an accent was typed. Case and
+accents do. Spaces of any kind next to `=` or `?` don't count at all, so `surface = sett` repeats
+`surface=sett`. Elsewhere in a name, a space against none counts, so `ref=A1` may stand against
+`ref=A 1`.
+
+The format has three limits:
+
+- Names that differ only by an invisible character, even U+200C, are repeats.
+- A `#` in a title is part of the title.
+- A file that's cut short can still be valid, and the voters that were cut off abstain.
+
 ## Further ballots
 
 The vote on all of a question's proposals is ballot 1. Until some chapter has confirmed, each
