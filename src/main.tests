@@ -1106,6 +1106,20 @@ test "a space before ? doesn't make a new question" with scenarios {
   expect ratify(council) == CommandResult { exit_code: 2, stderr }
 }
 
+test "a chapter's name can't have a comma, or a space of either kind" with scenarios {
+  name = each("north\u{a0}coast", "north coast", "a,")
+  stderr =
+    "ratify: line 2: '{name}' isn't one word with no digit at its start and no commas, | or @\n"
+  expect ratify("chapter alps: {name}\nchapter {name}: alps\nquestion Q\nproposal x: alps\n")
+    == CommandResult { exit_code: 2, stderr }
+}
+
+test "a title that would print as a blank is no title" with scenarios {
+  title = each("\u{a0}", "\u{a0}\u{200b}")
+  expect ratify("chapter a: a\n\nquestion {title}\nproposal x: a\n")
+    == CommandResult { exit_code: 2, stderr: "ratify: line 3: the question has no title\n" }
+}
+
 // Returns the options for some random crashes, and each chapter's tick.
 fn random_crashes(sample: Sample, edit rng: random.Rng, chance: F64 = 0.2) -> (Text, List<Int?>) {
   var options = "", crash_ticks = List<Int?>()
