@@ -281,6 +281,29 @@ test "a fallback has to have its proposal's spaces, even next to =" {
   }
 }
 
+test "a chapter's name is refused just if a space or a comma would part it in a list" {
+  parting = "{spaces},"
+  mark = each("{parting}{invisibles}-_.'=?".char_list())
+  name = each("{mark}ab", "a{mark}b", "ab{mark}")
+  text = "chapter {name}: {name}"
+  if not parting.chars.has(mark) {
+    expect parse(text).names == [name]
+  } else if name.trim() == "ab" {
+    expect parse(text).names == ["ab"]  // Plain spaces around a name aren't part of it.
+  } else {
+    expect parse(text) fails :at_line(1, :bad_name(_))
+  }
+}
+
+test "a name of any kind is refused unless some of it can be seen" (seed: Int) {
+  var rng = random.new(seed)
+  blank = random_gap(rng.chance(0.5), edit rng)
+  expect parse("{sample}chapter {blank}: a") fails :at_line(5, :no_colon)
+  expect parse("{sample}question {blank}") fails :at_line(5, :no_title)
+  expect parse("{sample}proposal {blank}: b") fails :at_line(5, :bad_proposal)
+  expect parse("{sample}question {blank}.{blank}\nproposal {blank}.{blank}: b") succeeds
+}
+
 test "a random file is read as it was meant" (seed: Int) {
   var rng = random.new(seed)
   meant = random_sample(edit rng)
