@@ -64,8 +64,12 @@ None.
   the first, each is left out if the rest still have a member in every one of the node's slices.
 - The row of a chapter that accepted, and then was stuck or crashed with nothing confirmed, gives
   the acceptance in the trace's words, with the trace's group.
-- A chapter's name is one word, with no digit at its start and no `:`, `|` or `@`. It has to be
-  typed the same way wherever it's used.
+- A chapter's name has no digit at its start, no space of any kind, and no `,`, `:`, `|` or `@`. It
+  has to be typed the same way wherever it's used.
+- A title, or the name of a chapter or a proposal, counts as missing if it has only spaces and
+  invisible characters.
+- The spaces are Unicode's White_Space, and the invisible characters its default ignorables. So
+  U+200B, the zero-width space, is invisible and isn't a space.
 - A proposal can't be called `-`, which is what's printed for no vote.
 - Lines end with LF or CR LF. Apart from tabs, a control character, a line separator or a mark that
   changes the text's direction is a mistake, even in a comment.

@@ -93,6 +93,9 @@ A fallback is written like a proposal, and lists the chapters that would settle 
 proposal that's above it under the same question, typed the same way, which may be a compromise with
 no voters. A proposal can have only one.
 
+A chapter's name is one word, with no comma and no space of any kind. Each name and title needs
+something besides spaces and invisible characters.
+
 Two chapters, two questions, or two proposals under one question can't have the same name. In that
 check, the kind and number of spaces don't count, and nor does how an accent was typed. Case and
 accents do. Spaces of any kind next to `=` or `?` don't count at all, so `surface = sett` repeats

@@ -1,6 +1,6 @@
 // Reads the council's file. README.md describes the format.
 import ./group { Chapter, Group, all_groups, max_chapters }
-import ./name_set { NameSet, reading }
+import ./name_set { NameSet, looks_blank, reading }
 import ./node { Proposal, Votes }
 import ./trust { Trust }
 
@@ -60,7 +60,7 @@ fn Problem.message(self) -> Text {
     :unprintable => "there's a character that can't be printed"
     :unknown_keyword => "expected 'chapter', 'question', 'proposal' or 'fallback'"
     :no_colon => "expected a name, a colon and then chapters"
-    :bad_name(name) => "'{name}' isn't one word with no digit at its start and no | or @"
+    :bad_name(name) => "'{name}' isn't one word with no digit at its start and no commas, | or @"
     :too_many_chapters => "there can't be more than {max_chapters} chapters"
     :repeated_chapter(name) => "there's already a chapter called {name}"
     :unknown_chapter(name) => "there's no chapter called {name}"
@@ -132,7 +132,7 @@ fn known_keyword(word: Str) -> Keyword { Keyword.from_name(word) else fail Probl
 // Cuts a chapter's name from its slices.
 fn cut_chapter(entry: Str) -> (Str, Str) {
   (label, some(chapters)) = entry.cut_last(':') else fail Problem.no_colon
-  if label.is_blank() { fail Problem.no_colon }
+  if looks_blank(label) { fail Problem.no_colon }
   (label.trim(), chapters)
 }
 
@@ -144,12 +144,12 @@ fn cut_proposal(entry: Str) -> (Str, Str) {
     (_, none) => (entry.strip_suffix(":") else fail Problem.bad_proposal, "")
   }
 
-  if name.is_blank() { fail Problem.bad_proposal }
+  if looks_blank(name) { fail Problem.bad_proposal }
   (name.trim(), voters)
 }
 
 fn add_name(edit names: List<Text>, edit taken: NameSet, name: Str) {
-  if name[0].is_digit() or name.has(' ') or name.has(':') or name.has('|') or name.has('@') {
+  if name[0].is_digit() or name.chars.any(c => c.is_space() or c is ',' | ':' | '|' | '@') {
     fail Problem.bad_name(name)
   }
 
@@ -185,7 +185,7 @@ fn Agenda.read_alternative(self, words: [Str]) -> List<Group> {
 }
 
 fn Agenda.add_question(edit self, title: Str, edit asked: NameSet) {
-  if title.is_empty() { fail Problem.no_title }
+  if looks_blank(title) { fail Problem.no_title }
 
   // Asking twice would be a way to have both of two contradictory answers confirmed.
   if not asked.add(title) { fail Problem.repeated_question }

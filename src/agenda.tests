@@ -212,7 +212,10 @@ test "a name is refused as a repeat exactly when it reads like an earlier one" (
     first = typed(rows, gaps, edit rng)
     second = typed(others, gaps, edit rng)
     text = "{sample}{keyword} {first}{ending}\n{keyword} {second}{ending}"
-    if rows == others {
+    spaced = [first, second].find_where(name => name.chars.any(c => spaces.chars.has(c)))
+    if keyword == "chapter" and spaced is some(at) {
+      expect parse(text) fails :at_line(number, :bad_name(_)) and number == 5 + at
+    } else if rows == others {
       expect parse(text) fails :at_line(6, _) and complaint(text).contains("already")
     } else {
       expect parse(text) succeeds

@@ -13,6 +13,11 @@ pub fn NameSet.add(edit self, name: Str) -> Bool { @readings.add(reading(name)) 
 // Returns how many names were added before the one that reads the same, if there is one.
 pub fn NameSet.position(self, name: Str) -> Int? { @readings.position(reading(name)) }
 
+// Unlike Str.is_blank, this knows all of the invisible characters.
+pub fn looks_blank(name: Str) -> Bool {
+  name.chars.all(c => c.is_space() or unicode.is_default_ignorable(c))
+}
+
 // Leaves out what a reader doesn't notice: invisible characters, the kind and number of spaces, any
 // spaces next to = or ?, and how an accent was typed. Unlike unicode.name_key it keeps case, since
 // FIXME and fixme are rival tags.
