@@ -1120,6 +1120,12 @@ test "a title that would print as a blank is no title" with scenarios {
     == CommandResult { exit_code: 2, stderr: "ratify: line 3: the question has no title\n" }
 }
 
+test "a form feed or a stray CR is refused at either end of a line" with scenarios {
+  ending = each("# note\u{c}\n", "\rchapter b: a\n", "chapter b: a\r\r\n", "chapter b: a\r")
+  stderr = "ratify: line 2: there's a character that can't be printed\n"
+  expect ratify("chapter a: a\n{ending}") == CommandResult { exit_code: 2, stderr }
+}
+
 // Returns the options for some random crashes, and each chapter's tick.
 fn random_crashes(sample: Sample, edit rng: random.Rng, chance: F64 = 0.2) -> (Text, List<Int?>) {
   var options = "", crash_ticks = List<Int?>()
