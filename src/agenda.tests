@@ -64,12 +64,15 @@ test "a comment can't hide a chapter behind a lone carriage return" {
 // The first six break a line in some editors. The others hide or reorder text on a screen.
 test "no kind of line may have a character that changes how the file looks" {
   mark = each("\r", "\u{b}", "\u{c}", "\u{85}", "\u{2028}", "\u{2029}", "\u{1b}", "\u{202e}")
-  var lines: List<Text> = ["# Note", "chapter a: a", "question Q", "  # Note", "proposal x: a"]
-  at = each(0..lines.size)
-  line = lines[at]
-  cut = each(line.size - line.trim_start().size + 1..line.size)
-  lines[at] = "{line[..cut]}{mark}{line[cut..]}"
-  expect parse(lines.join("\n")) fails :at_line(number, :unprintable) and number == at + 1
+  text = "# Note\nchapter a: a\r\n\nquestion Q \n\r\n  # Note\r\n\t\nproposal x: a\nfallback x:"
+  cut = each(0..=text.size)
+  (above, below) = (text[..cut], text[cut..])
+  marked = "{above}{mark}{below}"
+  if mark == "\r" and below.starts_with("\n") and not above.ends_with("\r") {
+    expect parse(marked) == parse(text)
+  } else {
+    expect parse(marked) fails :at_line(number, :unprintable) and number == above.count("\n") + 1
+  }
 }
 
 test "a name can't be mistaken for other syntax" {
