@@ -71,8 +71,9 @@ None.
 - The spaces are Unicode's White_Space, and the invisible characters its default ignorables. So
   U+200B, the zero-width space, is invisible and isn't a space.
 - A proposal can't be called `-`, which is what's printed for no vote.
-- Lines end with LF or CR LF. Apart from tabs, a control character, a line separator or a mark that
-  changes the text's direction is a mistake, even in a comment.
+- Lines end with LF or CR LF, and a CR is allowed nowhere else, not even at the file's end. Apart
+  from tabs, a control character, a line separator or a mark that changes the text's direction is a
+  mistake anywhere in a line, even in a comment.
 - A line that begins with an unknown word is blamed before any unknown chapter is.
 - A chapter that needs nobody else lists itself as a slice. An empty slice is a mistake.
 - A chapter may abstain, and a proposal may have no voters. Voting twice on a question is a mistake.

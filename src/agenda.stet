@@ -117,10 +117,11 @@ pub fn parse(text: Str) -> Agenda fails Error {
 fn for_each_entry(text: Str, handle: fn(Str, Str) fails Problem) fails Error {
   for index, raw_line in text.trim_prefix("\u{feff}").lines() {
     spaced = raw_line.replace("\t", " ")
-    line = spaced.trim()
 
-    // Comments are checked too, since text after such a character can look like a new line.
-    if line.chars.any(c => c.is_unsafe_to_print()) { fail Error.at_line(index + 1, :unprintable) }
+    // The whole of each line is checked, even a comment, since text after such a character can look
+    // like a new line.
+    if spaced.chars.any(c => c.is_unsafe_to_print()) { fail Error.at_line(index + 1, :unprintable) }
+    line = spaced.trim()
     if line.is_empty() or line.starts_with("#") { continue }
     (keyword, rest) = line.cut(' ')
     handle(keyword, (rest else "").trim()) catch problem { fail Error.at_line(index + 1, problem) }
