@@ -1,7 +1,21 @@
 # Notes
 
 ## Open questions
-None.
+- **Should a crashed chapter's vote count against a doubt, if it was heard?** Doubt takes it that a
+  crashed chapter may have voted for anything. With `--loss 50 --seed 938 --crash c@2` and this
+  file, y is skipped because the chapters "can't rule out that quorum {b, c} voted for x", though a
+  heard c vote for y:
+
+      chapter a: b | c
+      chapter b: a | c
+      chapter c: a | b
+      question Q
+      proposal x: b
+      proposal y: a c
+      fallback y:
+
+  The owner has asked that an ordinary fallback's line stay as it is. So for rule 13, that line is
+  true if its proposal is in doubt as defined below.
 
 ## Rules that must always hold
 1. A trust setup with two disjoint quorums is rejected, and the two groups shown really are

@@ -201,7 +201,8 @@ The compiler also checks that the program reads no clock and no random numbers b
   results before those are put into words. That the command goes through all of a question's
   fallbacks, and prints each ballot, is only tested.
 - They know chapters and proposals by number, and cover one question at a time. Telling that a name
-  repeats an earlier one is only tested, and nothing compares the results of different questions.
+  repeats an earlier one is only tested, and so is that one question doesn't affect another. Nothing
+  checks whether different questions confirm opposite answers.
 - They don't say that a ballot ends, or that it can't panic. Indexes and sums that the compiler
   can't prove safe are checked at run time.
 - To the proofs, the council is the chapters that have slices. That slices name no others is checked
@@ -213,13 +214,14 @@ The compiler also checks that the program reads no clock and no random numbers b
 
 - Reading the file and the options. Random files, with thresholds, abstentions, fallbacks and
   several questions, are compared with what they were meant to say. Slips on a proposal's line,
-  mistyped first words and names that print alike are drawn at random too, and long files are timed.
+  mistyped first words, blank names and names that print alike are drawn at random too. Unprintable
+  characters are tried at every position of a file, and long files are timed.
 - Putting the results into words. For random councils and crashes, the printed trace is replayed
   against a separate model, and each heading, row, stuck reason, count of confirmations and skipped
   ballot has to match it.
 - That a further ballot runs just as a first one would, only later.
-- That a skipped ballot names the first of the other proposals in doubt, with a quorum from the
-  first ballot that put it there.
+- That an ordinary fallback's skip names the first of the other proposals in doubt, with a quorum
+  from the first ballot that put it there.
 - That the trace has each crash and no step twice, and that each crash is printed exactly once
   outside the trace: in its row in the ballot where it happened, and otherwise as too late, after
   the last ballot's summary.
