@@ -134,6 +134,9 @@ then on, the ordinary fallbacks for any other proposal are skipped:
 
     No ballot on sidewalk:both=yes: the running chapters can't rule out that quorum {alps, baltic, delta} voted for footway=sidewalk.
 
+Doubt takes no account of a crashed chapter's vote, even one that was heard. That is what "can't rule
+out" means: each member of the quorum either voted for that proposal or has crashed.
+
 A fallback is *unanimous*, and not ordinary, if every chapter is on its line or on its proposal's own
 line, even those that have crashed. Doubt alone doesn't stop its ballot. That ballot clears no
 doubt, and may add its own.
