@@ -1240,3 +1240,178 @@ test "the audit meets every kind of line" with scenarios {
     expect rows.any(row => row.contains("}, then crashed"))
   }
 }
+
+test "rejected trust holds no vote, whatever the fallbacks, crashes and options" with scenarios {
+  council = """
+    chapter alps: baltic
+    chapter baltic: alps
+    chapter coast: alps delta
+    chapter delta: fjords
+    chapter fjords: delta
+
+    question Fords
+    proposal ford=yes: alps baltic
+    proposal highway=ford: delta fjords
+    fallback ford=yes: coast delta fjords
+    """
+  stdout = """
+    Trust is rejected: these two quorums share no chapter, so they could disagree.
+      \{alps, baltic}
+      \{delta, fjords}
+
+    """
+  expect ratify(council, "--crash coast@50 --trace") == CommandResult { exit_code: 1, stdout }
+}
+
+test "each question has its own proposals and fallbacks, and may come above its chapters"
+    with scenarios {
+  council = """
+    question Fords # on roads
+    proposal ford=yes: alps baltic
+    proposal highway=ford: coast delta
+    fallback ford=yes: coast
+
+    question Fords # on paths
+    proposal highway=ford: coast delta
+    proposal ford=yes: alps baltic
+    fallback ford=yes:
+    fallback highway=ford: alps
+
+    chapter alps: 2 of baltic coast delta
+    chapter baltic: 2 of alps coast delta
+    chapter coast: 2 of alps baltic delta
+    chapter delta: 2 of alps baltic coast
+    """
+  stdout = """
+    Trust is sound: 4 chapters, and no two quorums are disjoint.
+
+    Question: Fords # on roads
+      Chapter  Vote          Result
+      alps     ford=yes      stuck: no quorum voted the same way
+      baltic   ford=yes      stuck: no quorum voted the same way
+      coast    highway=ford  stuck: no quorum voted the same way
+      delta    highway=ford  stuck: no quorum voted the same way
+    Nothing was confirmed. Settled at tick 5, with 0 of 24 messages lost.
+
+    Ballot 2, from tick 6: ford=yes
+      Chapter  Vote      Result
+      alps     ford=yes  confirmed ford=yes by quorum \{alps, baltic, coast}
+      baltic   ford=yes  confirmed ford=yes by quorum \{alps, baltic, coast}
+      coast    ford=yes  confirmed ford=yes by quorum \{alps, baltic, coast}
+      delta    -         confirmed ford=yes by quorum \{alps, baltic, delta}
+    4 of 4 confirmed ford=yes. Settled at tick 19, with 0 of 45 messages lost.
+
+    Question: Fords # on paths
+      Chapter  Vote          Result
+      alps     ford=yes      stuck: no quorum voted the same way
+      baltic   ford=yes      stuck: no quorum voted the same way
+      coast    highway=ford  stuck: no quorum voted the same way
+      delta    highway=ford  stuck: no quorum voted the same way
+    Nothing was confirmed. Settled at tick 5, with 0 of 24 messages lost.
+
+    Ballot 2, from tick 6: ford=yes
+      Chapter  Vote      Result
+      alps     ford=yes  stuck: no quorum voted the same way
+      baltic   ford=yes  stuck: no quorum voted the same way
+      coast    -         stuck: no quorum voted the same way
+      delta    -         stuck: no quorum voted the same way
+    Nothing was confirmed. Settled at tick 11, with 0 of 24 messages lost.
+
+    Ballot 3, from tick 12: highway=ford
+      Chapter  Vote          Result
+      alps     highway=ford  confirmed highway=ford by quorum \{alps, coast, delta}
+      baltic   -             confirmed highway=ford by quorum \{baltic, coast, delta}
+      coast    highway=ford  confirmed highway=ford by quorum \{alps, coast, delta}
+      delta    highway=ford  confirmed highway=ford by quorum \{alps, coast, delta}
+    4 of 4 confirmed highway=ford. Settled at tick 24, with 0 of 48 messages lost.
+
+    """
+  expect ratify(council, "--loss 0") == CommandResult { stdout }
+}
+
+test "a skip names the first other proposal in the file that's in doubt" with scenarios {
+  council = """
+    chapter alps: 2 of baltic coast delta
+    chapter baltic: 2 of alps coast delta
+    chapter coast: 2 of alps baltic delta
+    chapter delta: 2 of alps baltic coast
+
+    question Q
+    proposal x:
+    proposal y: baltic
+    proposal z: alps
+    fallback y: alps
+    fallback z: baltic
+    fallback x:
+    """
+  stdout = """
+    Trust is sound: 4 chapters, and no two quorums are disjoint.
+
+    Question: Q
+      Chapter  Vote  Result
+      alps     z     stuck: each of its quorums has a crashed chapter
+      baltic   y     stuck: each of its quorums has a crashed chapter
+      coast    -     crashed at tick 0
+      delta    -     crashed at tick 0
+    Nothing was confirmed. Settled at tick 6, with 2 of 12 messages lost.
+
+    No ballot on y: the running chapters can't rule out that quorum \{alps, coast, delta} voted for z.
+
+    No ballot on z: the running chapters can't rule out that quorum \{baltic, coast, delta} voted for y.
+
+    No ballot on x: the running chapters can't rule out that quorum \{baltic, coast, delta} voted for y.
+
+    """
+  expect ratify(council, "--crash coast@0 --crash delta@0") == CommandResult { stdout }
+}
+
+test "doubt takes no account of a crashed chapter's vote, even one that was heard" with scenarios {
+  council = """
+    chapter a: b | c
+    chapter b: a | c
+    chapter c: a | b
+
+    question Q
+    proposal x: b
+    proposal y: a c
+    fallback y:
+    """
+  stdout = """
+    Trust is sound: 3 chapters, and no two quorums are disjoint.
+
+    Question: Q
+      Chapter  Vote  Result
+      a        y     accepted y by quorum \{a, c}, then stuck: crashes keep \{b} from accepting
+      b        x     stuck: crashes keep \{b} from accepting
+      c        y     crashed at tick 2
+    Nothing was confirmed. Settled at tick 7, with 5 of 12 messages lost.
+
+    No ballot on y: the running chapters can't rule out that quorum \{b, c} voted for x.
+
+    """
+  expect ratify(council, "--loss 50 --seed 938 --crash c@2") == CommandResult { stdout }
+}
+
+test "a fallback above the first question is reported" with scenarios {
+  council = "chapter a: a\nfallback x: a\nquestion Q\nproposal x: a\n"
+  stderr = "ratify: line 2: x isn't proposed above this line, under the same question\n"
+  expect ratify(council) == CommandResult { exit_code: 2, stderr }
+}
+
+test "a threshold that can't be met is reported" with scenarios {
+  council = "chapter a: b c\nchapter b: 3 of a c\nchapter c: a b\n"
+  stderr = "ratify: line 2: expected 'N of' and then at least N chapters, where N is 1 or more\n"
+  expect ratify(council) == CommandResult { exit_code: 2, stderr }
+}
+
+test "an eleventh chapter is reported" with scenarios {
+  council = "abcdefghijk".char_list().map(name => "chapter {name}: a\n").join("")
+  stderr = "ratify: line 11: there can't be more than 10 chapters\n"
+  expect ratify(council) == CommandResult { exit_code: 2, stderr }
+}
+
+test "a second crash of one chapter is reported" with scenarios {
+  council = "chapter a: b\nchapter b: a\nquestion Q\nproposal x: a b\n"
+  stderr = "ratify: --crash: a can only crash once\n"
+  expect ratify(council, "--crash a@1 --crash a@2") == CommandResult { exit_code: 2, stderr }
+}
