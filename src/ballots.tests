@@ -39,7 +39,7 @@ test "fallbacks are held in turn, until one is confirmed" {
   expect ballots.is_at_last() and ballots.take_fallback() is none
 }
 
-test "a fallback is skipped while another proposal is in doubt, but not while its own is" {
+test "an ordinary fallback is skipped while another proposal is in doubt, but not while its own is" {
   var faults = Faults {}
   faults.crash_ticks[3] = 0
   var ballots =

@@ -376,16 +376,13 @@ test "a mistyped chapter line is the one that's reported" with scenarios {
     == CommandResult { exit_code: 2, stderr }
 }
 
-test "a split vote gets a further ballot, and a confirmed one doesn't" with scenarios {
+test "a fallback gets a further ballot after a split vote, but not after a confirmed one"
+    with scenarios {
   questions = """
-    question How are cobbled streets tagged?
-    proposal surface=sett: alps baltic coast fjords
-    proposal surface=cobblestone: delta
+    {cobbles}
     fallback surface=cobblestone: alps baltic
 
-    question Where are sidewalks mapped?
-    proposal footway=sidewalk: alps baltic fjords isles
-    proposal sidewalk:both=yes: coast delta
+    {sidewalks}
     fallback footway=sidewalk: coast delta
     """
   stdout = """
@@ -427,9 +424,7 @@ test "a split vote gets a further ballot, and a confirmed one doesn't" with scen
 
 test "each ballot has its own trace, and a compromise with no voters can win" with scenarios {
   questions = """
-    question Where are sidewalks mapped?
-    proposal footway=sidewalk: alps baltic fjords isles
-    proposal sidewalk:both=yes: coast delta
+    {sidewalks}
     proposal sidewalk=separate:
     fallback sidewalk:both=yes: fjords
     fallback sidewalk=separate: alps coast delta
@@ -502,11 +497,10 @@ test "each ballot has its own trace, and a compromise with no voters can win" wi
   expect ratify(six_chapters + questions, "--loss 0 --trace") == CommandResult { stdout }
 }
 
-test "an unsafe ballot is skipped, and a chapter that crashed earlier is absent" with scenarios {
+test "a doubt skips a rival's fallback but not its own, whose ballot shows who is absent"
+    with scenarios {
   questions = """
-    question Where are sidewalks mapped?
-    proposal footway=sidewalk: alps baltic fjords isles
-    proposal sidewalk:both=yes: coast delta
+    {sidewalks}
     fallback sidewalk:both=yes: alps baltic
     fallback footway=sidewalk: coast
     """
@@ -585,9 +579,7 @@ test "a further ballot can leave a doubt, and a late crash follows the last one 
 
 test "a crash happens in the ballot that covers its tick, even the first tick" with scenarios {
   questions = """
-    question Where are sidewalks mapped?
-    proposal footway=sidewalk: alps baltic fjords isles
-    proposal sidewalk:both=yes: coast delta
+    {sidewalks}
     fallback footway=sidewalk: coast delta
     """
   stdout = """
@@ -715,9 +707,7 @@ test "a second fallback for one proposal is reported" with scenarios {
 
 test "a compromise that everyone backs gets its ballot despite a doubt" with scenarios {
   questions = """
-    question Where are sidewalks mapped?
-    proposal footway=sidewalk: alps baltic fjords isles
-    proposal sidewalk:both=yes: coast delta
+    {sidewalks}
     proposal sidewalk=separate:
     fallback sidewalk=separate: alps baltic coast delta fjords isles
     """
@@ -750,9 +740,7 @@ test "a compromise that everyone backs gets its ballot despite a doubt" with sce
 
 test "a proposal's own voters count toward a unanimous fallback" with scenarios {
   questions = """
-    question Where are sidewalks mapped?
-    proposal footway=sidewalk: alps baltic fjords isles
-    proposal sidewalk:both=yes: coast delta
+    {sidewalks}
     fallback sidewalk:both=yes: alps baltic fjords isles
     fallback footway=sidewalk: coast
     """
@@ -810,11 +798,10 @@ test "a proposal's own voters count toward a unanimous fallback" with scenarios 
     == CommandResult { stdout }
 }
 
-test "a fallback that leaves out only a crashed chapter is still skipped" with scenarios {
+test "a fallback that leaves out only a crashed chapter is ordinary, so a doubt skips it"
+    with scenarios {
   questions = """
-    question Where are sidewalks mapped?
-    proposal footway=sidewalk: alps baltic fjords isles
-    proposal sidewalk:both=yes: coast delta
+    {sidewalks}
     proposal sidewalk=separate:
     fallback sidewalk=separate: alps baltic coast fjords isles
     """
@@ -877,11 +864,10 @@ test "a unanimous ballot keeps its turn, and a late crash follows it" with scena
     == CommandResult { stdout }
 }
 
-test "a stuck unanimous ballot leaves the next fallback skipped" with scenarios {
+test "a stuck unanimous ballot clears no doubt, so the next ordinary fallback is skipped"
+    with scenarios {
   questions = """
-    question Where are sidewalks mapped?
-    proposal footway=sidewalk: alps baltic fjords isles
-    proposal sidewalk:both=yes: coast delta
+    {sidewalks}
     proposal sidewalk=separate:
     fallback sidewalk=separate: alps baltic coast delta fjords isles
     fallback sidewalk:both=yes: alps
@@ -950,7 +936,7 @@ const half_accepted = """
   """
 const half_accepting = "--loss 60 --seed 29 --crash coast@5"
 
-test "a unanimous fallback is skipped if it would be the second proposal accepted" with scenarios {
+test "a unanimous fallback is skipped once another proposal has been accepted" with scenarios {
   ending = """
     Nothing was confirmed. Settled at tick 39, with 136 of 215 messages lost.
     The crash of delta at tick 500 came too late to happen.
@@ -1329,7 +1315,8 @@ test "each question has its own proposals and fallbacks, and may come above its 
   expect ratify(council, "--loss 0") == CommandResult { stdout }
 }
 
-test "a skip names the first other proposal in the file that's in doubt" with scenarios {
+test "an ordinary fallback's skip names the first other proposal in the file that's in doubt"
+    with scenarios {
   council = """
     chapter alps: 2 of baltic coast delta
     chapter baltic: 2 of alps coast delta
