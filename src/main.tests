@@ -1,11 +1,13 @@
-// These tests run the real main on a simulated machine.
+// Runs the real main on a simulated machine. The tests of what it prints are in command/, with a
+// file for each subject.
 import server/scenarios { CommandResult, run_command }
 import ./audit
+import ./command/councils { cobbles, sidewalks, six_chapters, trio }
 import ./model
 import ./samples { Sample, majority_sample, random_sample }
 
 // Runs the command on a file with this text.
-fn ratify(text: Str, options: Str = "") -> CommandResult {
+pub fn ratify(text: Str, options: Str = "") -> CommandResult {
   var outcome = CommandResult {}
   scenarios.run(main, autostart: false, files: [("in", text)], () => {
     outcome = run_command("in {options}")
@@ -30,30 +32,12 @@ test "two disjoint quorums are rejected, and both are shown" with scenarios {
     == CommandResult { exit_code: 1, stdout }
 }
 
-test "a mistake in the file is reported" with scenarios {
-  expect ratify("chapter a: b")
-    == CommandResult { exit_code: 2, stderr: "ratify: line 1: there's no chapter called b\n" }
-}
-
 test "a missing file is reported" with scenarios {
   scenarios.run(main, autostart: false, () => {
     expect run_command("x")
       == CommandResult { exit_code: 2, stderr: "ratify: \"x\": no such file or folder\n" }
   })
 }
-
-// There's one smallest quorum for each chapter here, so the rows don't depend on the seed.
-const trio = """
-  chapter a: b
-  chapter b: a
-  chapter c: a
-  question Paths
-  proposal x: c
-  proposal y: a b
-  question Tracks
-  proposal x: a
-  proposal y: b
-  """
 
 test "each question's confirmations, quorums and stuck votes are printed" with scenarios {
   stdout = """
@@ -109,17 +93,6 @@ test "a message that reaches a crashed chapter isn't counted as lost" with scena
   expect ratify(trio, "--loss 0 --crash c@0").stdout.count("with 0 of") == 2
 }
 
-test "a bad crash is reported" with scenarios {
-  (options, message) = each(
-    ("--crash a", "expected CHAPTER@TICK, as in alps@5"),
-    ("--crash a@-1", "expected CHAPTER@TICK, as in alps@5"),
-    ("--crash z@1", "there's no chapter called z"),
-    ("--crash a@1 --crash a@2", "a can only crash once"),
-  )
-  expect ratify(trio, options)
-    == CommandResult { exit_code: 2, stderr: "ratify: --crash: {message}\n" }
-}
-
 test "a chapter whose quorums have all crashed is stuck, even if it has accepted" with scenarios {
   stdout = ratify(trio, "--crash b@1 --loss 0").stdout
   expect stdout.contains(
@@ -162,23 +135,6 @@ test "a trace shows each step, and the group behind it" with scenarios {
   expect ratify(trio, "--trace").stdout.contains(timeline)
   expect ratify(trio, "--trace --crash b@1").stdout.contains("     1  b        crashed\n")
 }
-
-const six_chapters = """
-  chapter alps:   2 of baltic coast delta
-  chapter baltic: 2 of alps coast delta
-  chapter coast:  2 of alps baltic delta
-  chapter delta:  2 of alps baltic coast
-  chapter fjords: baltic coast | alps delta
-  chapter isles:  coast fjords
-
-  """
-
-const cobbles = """
-  question How are cobbled streets tagged?
-  proposal surface=sett: alps baltic coast fjords
-  proposal surface=cobblestone: delta
-
-  """
 
 test "a blocking set names only the chapters that mattered" with scenarios {
   stdout = """
@@ -294,13 +250,6 @@ test "a crashed chapter's row shows its acceptance, as a stuck one's does" with 
   expect ratify(council, "--loss 50 --seed 8 --crash baltic@6") == CommandResult { stdout }
 }
 
-const sidewalks = """
-  question Where are sidewalks mapped?
-  proposal footway=sidewalk: alps baltic fjords isles
-  proposal sidewalk:both=yes: coast delta
-
-  """
-
 test "a crash is late only if it's due after its own question settled" with scenarios {
   stdout = """
     Trust is sound: 6 chapters, and no two quorums are disjoint.
@@ -368,12 +317,6 @@ test "with no vote, no crash is called late" with scenarios {
 
   split = "chapter a: a\nchapter b: b\nquestion Q\nproposal x: a"
   expect ratify(split, "--crash a@25") == ratify(split)
-}
-
-test "a mistyped chapter line is the one that's reported" with scenarios {
-  stderr = "ratify: line 3: expected 'chapter', 'question', 'proposal' or 'fallback'\n"
-  expect ratify(six_chapters.replace("chapter coast", "chaper coast") + cobbles)
-    == CommandResult { exit_code: 2, stderr }
 }
 
 test "a fallback gets a further ballot after a split vote, but not after a confirmed one"
@@ -675,34 +618,6 @@ test "a chapter votes for what it accepted in an earlier ballot" with scenarios 
     """
   expect ratify(six_chapters + questions, "--loss 60 --seed 29 --crash coast@5")
     == CommandResult { stdout }
-}
-
-test "a fallback for another question's proposal is reported" with scenarios {
-  questions = """
-    question Where are sidewalks mapped?
-    proposal footway=sidewalk: alps baltic
-    proposal sidewalk:both=yes: coast delta
-
-    question How are cobbled streets tagged?
-    proposal surface=sett: alps
-    fallback footway=sidewalk: coast
-    """
-  stderr =
-    "ratify: line 14: footway=sidewalk isn't proposed above this line, under the same question\n"
-  expect ratify("{six_chapters}\n{questions}") == CommandResult { exit_code: 2, stderr }
-}
-
-test "a second fallback for one proposal is reported" with scenarios {
-  questions = """
-    question Where are sidewalks mapped?
-    proposal footway=sidewalk: alps baltic
-    proposal sidewalk:both=yes: coast delta
-    fallback footway=sidewalk: coast
-    fallback sidewalk:both=yes: alps
-    fallback footway=sidewalk: delta
-    """
-  stderr = "ratify: line 13: there's already a fallback for footway=sidewalk\n"
-  expect ratify("{six_chapters}\n{questions}") == CommandResult { exit_code: 2, stderr }
 }
 
 test "a compromise that everyone backs gets its ballot despite a doubt" with scenarios {
@@ -1070,48 +985,6 @@ test "a stuck question is just as stuck below another" with scenarios {
   expect ratify(text, "--crash coast@1") == CommandResult { stdout }
 }
 
-test "spaces around = don't make a rival proposal" with scenarios {
-  questions = """
-    question Which surface?
-    proposal surface=sett: alps baltic fjords
-    proposal surface = sett: coast delta isles
-    """
-  stderr = "ratify: line 10: surface = sett is already proposed for this question\n"
-  expect ratify("{six_chapters}\n{questions}") == CommandResult { exit_code: 2, stderr }
-}
-
-test "a space before ? doesn't make a new question" with scenarios {
-  council = """
-    chapter a: a
-    question Which surface?
-    proposal x: a
-    question Which surface{each(" ", "\u{a0}")}?
-    proposal y: a
-    """
-  stderr = "ratify: line 4: there's already a question with this title\n"
-  expect ratify(council) == CommandResult { exit_code: 2, stderr }
-}
-
-test "a chapter's name can't have a comma, or a space of either kind" with scenarios {
-  name = each("north\u{a0}coast", "north coast", "a,")
-  stderr =
-    "ratify: line 2: '{name}' isn't one word with no digit at its start and no commas, | or @\n"
-  expect ratify("chapter alps: {name}\nchapter {name}: alps\nquestion Q\nproposal x: alps\n")
-    == CommandResult { exit_code: 2, stderr }
-}
-
-test "a title that would print as a blank is no title" with scenarios {
-  title = each("\u{a0}", "\u{a0}\u{200b}")
-  expect ratify("chapter a: a\n\nquestion {title}\nproposal x: a\n")
-    == CommandResult { exit_code: 2, stderr: "ratify: line 3: the question has no title\n" }
-}
-
-test "a form feed or a stray CR is refused at either end of a line" with scenarios {
-  ending = each("# note\u{c}\n", "\rchapter b: a\n", "chapter b: a\r\r\n", "chapter b: a\r")
-  stderr = "ratify: line 2: there's a character that can't be printed\n"
-  expect ratify("chapter a: a\n{ending}") == CommandResult { exit_code: 2, stderr }
-}
-
 // Returns the options for some random crashes, and each chapter's tick.
 fn random_crashes(sample: Sample, edit rng: random.Rng, chance: F64 = 0.2) -> (Text, List<Int?>) {
   var options = "", crash_ticks = List<Int?>()
@@ -1377,28 +1250,4 @@ test "doubt takes no account of a crashed chapter's vote, even one that was hear
 
     """
   expect ratify(council, "--loss 50 --seed 938 --crash c@2") == CommandResult { stdout }
-}
-
-test "a fallback above the first question is reported" with scenarios {
-  council = "chapter a: a\nfallback x: a\nquestion Q\nproposal x: a\n"
-  stderr = "ratify: line 2: x isn't proposed above this line, under the same question\n"
-  expect ratify(council) == CommandResult { exit_code: 2, stderr }
-}
-
-test "a threshold that can't be met is reported" with scenarios {
-  council = "chapter a: b c\nchapter b: 3 of a c\nchapter c: a b\n"
-  stderr = "ratify: line 2: expected 'N of' and then at least N chapters, where N is 1 or more\n"
-  expect ratify(council) == CommandResult { exit_code: 2, stderr }
-}
-
-test "an eleventh chapter is reported" with scenarios {
-  council = "abcdefghijk".char_list().map(name => "chapter {name}: a\n").join("")
-  stderr = "ratify: line 11: there can't be more than 10 chapters\n"
-  expect ratify(council) == CommandResult { exit_code: 2, stderr }
-}
-
-test "a second crash of one chapter is reported" with scenarios {
-  council = "chapter a: b\nchapter b: a\nquestion Q\nproposal x: a b\n"
-  stderr = "ratify: --crash: a can only crash once\n"
-  expect ratify(council, "--crash a@1 --crash a@2") == CommandResult { exit_code: 2, stderr }
 }
