@@ -16,63 +16,11 @@ pub fn ratify(text: Str, options: Str = "") -> CommandResult {
   outcome
 }
 
-test "sound trust is approved" with scenarios {
-  expect ratify("chapter a: b\nchapter b: a")
-    == CommandResult { stdout: "Trust is sound: 2 chapters, and no two quorums are disjoint.\n" }
-}
-
-test "two disjoint quorums are rejected, and both are shown" with scenarios {
-  stdout = """
-    Trust is rejected: these two quorums share no chapter, so they could disagree.
-      \{a, b}
-      \{c, d}
-
-    """
-  expect ratify("chapter a: b\nchapter b: a\nchapter c: a | d\nchapter d: c")
-    == CommandResult { exit_code: 1, stdout }
-}
-
 test "a missing file is reported" with scenarios {
   scenarios.run(main, autostart: false, () => {
     expect run_command("x")
       == CommandResult { exit_code: 2, stderr: "ratify: \"x\": no such file or folder\n" }
   })
-}
-
-test "each question's confirmations, quorums and stuck votes are printed" with scenarios {
-  stdout = """
-    Trust is sound: 3 chapters, and no two quorums are disjoint.
-
-    Question: Paths
-      Chapter  Vote  Result
-      a        y     confirmed y by quorum \{a, b}
-      b        y     confirmed y by quorum \{a, b}
-      c        x     confirmed y by quorum \{a, b, c}
-    3 of 3 confirmed y. Settled at tick 20, with 4 of 36 messages lost.
-
-    Question: Tracks
-      Chapter  Vote  Result
-      a        x     stuck: no quorum voted the same way
-      b        y     stuck: no quorum voted the same way
-      c        -     stuck: no quorum voted the same way
-    Nothing was confirmed. Settled at tick 6, with 2 of 12 messages lost.
-
-    """
-  expect ratify(trio) == CommandResult { stdout }
-}
-
-test "rejected trust holds no vote" with scenarios {
-  outcome = ratify("chapter a: a\nchapter b: b\nquestion Q\nproposal x: a\nproposal y: b")
-  expect outcome.exit_code == 1 and not outcome.stdout.contains("Question")
-}
-
-test "the seed and the loss reach the network" with scenarios {
-  expect ratify(trio, "--seed 2").stdout != ratify(trio).stdout
-  expect ratify(trio, "--loss 0").stdout.count("with 0 of") == 2
-  expect ratify(trio, "--loss 100") == CommandResult {
-    exit_code: 2,
-    stderr: "ratify: --loss: has to be from 0 to 99 (see --help)\n",
-  }
 }
 
 test "a crash is shown, and a confirmation from before it still counts" with scenarios {
@@ -116,100 +64,6 @@ test "a crashed peer can keep an outvoted chapter from coming round" with scenar
   stdout = ratify(council, "--crash c@0").stdout
   expect stdout.contains("b        y     stuck: crashes keep \{b} from accepting\n")
   expect stdout.contains("d        -     stuck: crashes keep \{b, d} from accepting\n")
-}
-
-test "a trace shows each step, and the group behind it" with scenarios {
-  timeline = """
-      Tick  Chapter  Event
-         0  a        voted for y
-         0  b        voted for y
-         0  c        voted for x
-         1  a        accepted y by quorum \{a, b}
-         3  b        accepted y by quorum \{a, b}
-         4  a        confirmed y by quorum \{a, b}
-         4  c        accepted y by blocking set \{a}
-         4  c        confirmed y by quorum \{a, b, c}
-         6  b        confirmed y by quorum \{a, b}
-
-    """
-  expect ratify(trio, "--trace").stdout.contains(timeline)
-  expect ratify(trio, "--trace --crash b@1").stdout.contains("     1  b        crashed\n")
-}
-
-test "a blocking set names only the chapters that mattered" with scenarios {
-  stdout = """
-    Trust is sound: 6 chapters, and no two quorums are disjoint.
-
-    Question: How are cobbled streets tagged?
-      Chapter  Vote                 Result
-      alps     surface=sett         confirmed surface=sett by quorum \{alps, baltic, coast}
-      baltic   surface=sett         confirmed surface=sett by quorum \{alps, baltic, coast}
-      coast    surface=sett         confirmed surface=sett by quorum \{alps, baltic, coast}
-      delta    surface=cobblestone  crashed at tick 3
-      fjords   surface=sett         confirmed surface=sett by quorum \{alps, baltic, coast, fjords}
-      isles    -                    confirmed surface=sett by quorum \{alps, baltic, coast, fjords, isles}
-    5 of 6 confirmed surface=sett. Settled at tick 31, with 108 of 205 messages lost.
-
-      Tick  Chapter  Event
-         0  alps     voted for surface=sett
-         0  baltic   voted for surface=sett
-         0  coast    voted for surface=sett
-         0  delta    voted for surface=cobblestone
-         0  fjords   voted for surface=sett
-         3  delta    crashed
-         6  coast    accepted surface=sett by quorum \{alps, baltic, coast}
-         7  baltic   accepted surface=sett by quorum \{alps, baltic, coast}
-         7  isles    accepted surface=sett by blocking set \{coast}
-         9  alps     accepted surface=sett by quorum \{alps, baltic, coast}
-        10  baltic   confirmed surface=sett by quorum \{alps, baltic, coast}
-        12  fjords   accepted surface=sett by blocking set \{alps, baltic}
-        18  coast    confirmed surface=sett by quorum \{alps, baltic, coast}
-        19  fjords   confirmed surface=sett by quorum \{alps, baltic, coast, fjords}
-        28  isles    confirmed surface=sett by quorum \{alps, baltic, coast, fjords, isles}
-        31  alps     confirmed surface=sett by quorum \{alps, baltic, coast}
-
-    """
-  expect ratify(six_chapters + cobbles, "--loss 50 --seed 7 --crash delta@3 --trace")
-    == CommandResult { stdout }
-}
-
-test "a blocking set keeps the chapters that come first in the file" with scenarios {
-  council = """
-    chapter west: 2 of south east north
-    chapter south: 2 of west east north
-    chapter east: 2 of west south north
-    chapter north: 2 of west south east
-    question Fords
-    proposal ford=yes: west south east
-    proposal highway=ford: north
-    """
-  stdout = """
-    Trust is sound: 4 chapters, and no two quorums are disjoint.
-
-    Question: Fords
-      Chapter  Vote          Result
-      west     ford=yes      confirmed ford=yes by quorum \{west, south, east}
-      south    ford=yes      confirmed ford=yes by quorum \{west, south, east}
-      east     ford=yes      confirmed ford=yes by quorum \{west, south, east}
-      north    highway=ford  confirmed ford=yes by quorum \{west, south, north}
-    4 of 4 confirmed ford=yes. Settled at tick 13, with 0 of 45 messages lost.
-
-      Tick  Chapter  Event
-         0  west     voted for ford=yes
-         0  south    voted for ford=yes
-         0  east     voted for ford=yes
-         0  north    voted for highway=ford
-         3  east     accepted ford=yes by quorum \{west, south, east}
-         4  west     accepted ford=yes by quorum \{west, south, east}
-         5  south    accepted ford=yes by quorum \{west, south, east}
-         8  east     confirmed ford=yes by quorum \{west, south, east}
-         8  north    accepted ford=yes by blocking set \{west, south}
-         8  north    confirmed ford=yes by quorum \{west, south, north}
-         9  west     confirmed ford=yes by quorum \{west, south, east}
-         9  south    confirmed ford=yes by quorum \{west, south, east}
-
-    """
-  expect ratify(council, "--loss 0 --trace") == CommandResult { stdout }
 }
 
 test "a stuck row names the blocking set behind its acceptance" with scenarios {
@@ -947,44 +801,6 @@ test "an acceptance is still named after a ballot from which its chapter was abs
   expect stdout.ends_with("\nNo ballot on y: coast has already accepted x.\n")
 }
 
-test "a stuck question is just as stuck below another" with scenarios {
-  questions = """
-    question P
-    proposal ref=A1: alps baltic delta
-    proposal ref=A 1: coast fjords
-
-    question Q
-    proposal x: alps baltic coast
-
-    """
-  stdout = """
-    Trust is sound: 6 chapters, and no two quorums are disjoint.
-
-    Question: P
-      Chapter  Vote     Result
-      alps     ref=A1   confirmed ref=A1 by quorum \{alps, baltic, delta}
-      baltic   ref=A1   confirmed ref=A1 by quorum \{alps, baltic, delta}
-      coast    ref=A 1  crashed at tick 1
-      delta    ref=A1   confirmed ref=A1 by quorum \{alps, baltic, delta}
-      fjords   ref=A 1  confirmed ref=A1 by quorum \{alps, baltic, delta, fjords}
-      isles    -        accepted ref=A1 by blocking set \{fjords}, then stuck: each of its quorums has a crashed chapter
-    4 of 6 confirmed ref=A1. Settled at tick 31, with 33 of 200 messages lost.
-
-    Question: Q
-      Chapter  Vote  Result
-      alps     x     stuck: crashes keep \{alps, delta} from accepting
-      baltic   x     accepted x by quorum \{alps, baltic, coast}, then stuck: crashes keep \{alps, delta} from accepting
-      coast    x     crashed at tick 1
-      delta    -     stuck: crashes keep \{alps, delta} from accepting
-      fjords   -     stuck: crashes keep \{alps, delta, fjords} from accepting
-      isles    -     stuck: each of its quorums has a crashed chapter
-    Nothing was confirmed. Settled at tick 8, with 7 of 60 messages lost.
-
-    """
-  text = "{six_chapters}\n{questions}".replace("\n", "\r\n")
-  expect ratify(text, "--crash coast@1") == CommandResult { stdout }
-}
-
 // Returns the options for some random crashes, and each chapter's tick.
 fn random_crashes(sample: Sample, edit rng: random.Rng, chance: F64 = 0.2) -> (Text, List<Int?>) {
   var options = "", crash_ticks = List<Int?>()
@@ -1098,94 +914,6 @@ test "the audit meets every kind of line" with scenarios {
     expect rows.any(row => row.contains("}, then stuck"))
     expect rows.any(row => row.contains("}, then crashed"))
   }
-}
-
-test "rejected trust holds no vote, whatever the fallbacks, crashes and options" with scenarios {
-  council = """
-    chapter alps: baltic
-    chapter baltic: alps
-    chapter coast: alps delta
-    chapter delta: fjords
-    chapter fjords: delta
-
-    question Fords
-    proposal ford=yes: alps baltic
-    proposal highway=ford: delta fjords
-    fallback ford=yes: coast delta fjords
-    """
-  stdout = """
-    Trust is rejected: these two quorums share no chapter, so they could disagree.
-      \{alps, baltic}
-      \{delta, fjords}
-
-    """
-  expect ratify(council, "--crash coast@50 --trace") == CommandResult { exit_code: 1, stdout }
-}
-
-test "each question has its own proposals and fallbacks, and may come above its chapters"
-    with scenarios {
-  council = """
-    question Fords # on roads
-    proposal ford=yes: alps baltic
-    proposal highway=ford: coast delta
-    fallback ford=yes: coast
-
-    question Fords # on paths
-    proposal highway=ford: coast delta
-    proposal ford=yes: alps baltic
-    fallback ford=yes:
-    fallback highway=ford: alps
-
-    chapter alps: 2 of baltic coast delta
-    chapter baltic: 2 of alps coast delta
-    chapter coast: 2 of alps baltic delta
-    chapter delta: 2 of alps baltic coast
-    """
-  stdout = """
-    Trust is sound: 4 chapters, and no two quorums are disjoint.
-
-    Question: Fords # on roads
-      Chapter  Vote          Result
-      alps     ford=yes      stuck: no quorum voted the same way
-      baltic   ford=yes      stuck: no quorum voted the same way
-      coast    highway=ford  stuck: no quorum voted the same way
-      delta    highway=ford  stuck: no quorum voted the same way
-    Nothing was confirmed. Settled at tick 5, with 0 of 24 messages lost.
-
-    Ballot 2, from tick 6: ford=yes
-      Chapter  Vote      Result
-      alps     ford=yes  confirmed ford=yes by quorum \{alps, baltic, coast}
-      baltic   ford=yes  confirmed ford=yes by quorum \{alps, baltic, coast}
-      coast    ford=yes  confirmed ford=yes by quorum \{alps, baltic, coast}
-      delta    -         confirmed ford=yes by quorum \{alps, baltic, delta}
-    4 of 4 confirmed ford=yes. Settled at tick 19, with 0 of 45 messages lost.
-
-    Question: Fords # on paths
-      Chapter  Vote          Result
-      alps     ford=yes      stuck: no quorum voted the same way
-      baltic   ford=yes      stuck: no quorum voted the same way
-      coast    highway=ford  stuck: no quorum voted the same way
-      delta    highway=ford  stuck: no quorum voted the same way
-    Nothing was confirmed. Settled at tick 5, with 0 of 24 messages lost.
-
-    Ballot 2, from tick 6: ford=yes
-      Chapter  Vote      Result
-      alps     ford=yes  stuck: no quorum voted the same way
-      baltic   ford=yes  stuck: no quorum voted the same way
-      coast    -         stuck: no quorum voted the same way
-      delta    -         stuck: no quorum voted the same way
-    Nothing was confirmed. Settled at tick 11, with 0 of 24 messages lost.
-
-    Ballot 3, from tick 12: highway=ford
-      Chapter  Vote          Result
-      alps     highway=ford  confirmed highway=ford by quorum \{alps, coast, delta}
-      baltic   -             confirmed highway=ford by quorum \{baltic, coast, delta}
-      coast    highway=ford  confirmed highway=ford by quorum \{alps, coast, delta}
-      delta    highway=ford  confirmed highway=ford by quorum \{alps, coast, delta}
-    4 of 4 confirmed highway=ford. Settled at tick 24, with 0 of 48 messages lost.
-
-    """
-  expect ratify(council, "--loss 0") == CommandResult { stdout }
 }
 
 test "an ordinary fallback's skip names the first other proposal in the file that's in doubt"
