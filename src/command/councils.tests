@@ -1,5 +1,13 @@
 // The pieces of files that the command's tests share.
 
+// Each of these needs the other.
+pub const pair = """
+  chapter alps: baltic
+  chapter baltic: alps
+  question Fords
+  proposal ford=yes: alps baltic
+  """
+
 // There's one smallest quorum for each chapter here, so the rows don't depend on the seed.
 pub const trio = """
   chapter a: b
