@@ -5,7 +5,7 @@ part proofs/ballots
 import random
 import ./agenda { Fallback, Question }
 import ./council { Council }
-import ./doubt { Doubt, adds_the_doubts, covers, puts_in_doubt, with_doubts }
+import ./doubt { Doubt, adds_the_doubts, is_kept_or_crowded_out, puts_in_doubt, with_doubts }
 import ./group { Chapter, Group, max_chapters }
 import ./node { Proposal, Votes }
 import ./progress { have_confirmed, is_everyone, only_the_winner_is_accepted }
@@ -15,12 +15,15 @@ import ./simulation {
 }
 import ./trust { Trust, has_nobody_to_spare, is_quorum }
 
+// The proposal that each chapter has accepted, if any.
+type AcceptedProposals = [Proposal?; max_chapters]
+
 pub type Ballots {
   pub readonly latest: Run,
   pub readonly number: Int = 1,  // The latest ballot's.
   first_votes: Votes,
-  accepted: Votes,      // What each chapter has accepted, in any ballot so far.
-  doubts: List<Doubt>,  // The first two in the file's order, since a skip names no others.
+  accepted: AcceptedProposals,  // In any ballot so far.
+  doubts: List<Doubt>,          // The first two in the file, since a skip names no others.
   fallbacks: List<Fallback>,
   taken: Size = 0,  // How many of the fallbacks have been held or skipped.
   rng: random.Rng,  // Each ballot starts from this same state.
@@ -60,13 +63,13 @@ pub type Ballots {
       and @fallbacks == old @fallbacks
   }
 
-spec fn has_results_of(accepted: Votes, run: Run, id: Chapter) -> Bool {
+spec fn has_results_of(accepted: AcceptedProposals, run: Run, id: Chapter) -> Bool {
   node = run.federation.nodes[id]
   (if node.stance().accepted is some(proposal) { accepted[id] == proposal })
     and (if node.confirmation is some(held) { accepted[id] == held.proposal })
 }
 
-spec fn agree(accepted: Votes) -> Bool {
+spec fn agree(accepted: AcceptedProposals) -> Bool {
   every one: Chapter {
     every other: Chapter {
       if accepted[one] is some(first) and accepted[other] is some(second) { first == second }
@@ -74,9 +77,9 @@ spec fn agree(accepted: Votes) -> Bool {
   }
 }
 
-spec fn are_in_doubt(accepted: Votes, doubts: [Doubt]) -> Bool {
+spec fn are_in_doubt(accepted: AcceptedProposals, doubts: [Doubt]) -> Bool {
   every id: Chapter {
-    if accepted[id] is some(proposal) { covers(doubts, proposal) }
+    if accepted[id] is some(proposal) { is_kept_or_crowded_out(proposal, doubts) }
   }
 }
 
@@ -86,7 +89,7 @@ spec fn has_a_confirmation(run: Run) -> Bool {
   any id: Chapter { run.federation.nodes[id].confirmation is not none }
 }
 
-spec fn has_a_rival(accepted: Votes, proposal: Proposal) -> Bool {
+spec fn has_a_rival(accepted: AcceptedProposals, proposal: Proposal) -> Bool {
   any id: Chapter { accepted[id] is some(made) and made != proposal }
 }
 
@@ -99,7 +102,7 @@ spec fn lists_everyone(ballots: Ballots, fallback: Fallback) -> Bool {
   }
 }
 
-spec fn is_clean_slate(accepted: Votes, doubts: [Doubt]) -> Bool {
+spec fn is_clean_slate(accepted: AcceptedProposals, doubts: [Doubt]) -> Bool {
   doubts.is_empty() and every id: Chapter { accepted[id] is none }
 }
 
@@ -260,7 +263,7 @@ pub fn Ballots.take_fallback(edit self) -> Turn? {
   claim if result is some(:held(proposal))
       and not lists_everyone(old self, @fallbacks[old @taken]) {
     every other: Proposal {
-      if covers(old @doubts, other) { other == proposal }
+      if is_kept_or_crowded_out(other, old @doubts) { other == proposal }
     }
   }
 
@@ -356,7 +359,7 @@ fn Ballots.votes_on(self, fallback: Fallback) -> Votes {
   votes
 }
 
-fn with_acceptances(earlier: Votes, run: Run) -> Votes {
+fn with_acceptances(earlier: AcceptedProposals, run: Run) -> AcceptedProposals {
   claim every id: Chapter {
     result[id] == (run.federation.nodes[id].stance().accepted else earlier[id])
   }

@@ -1,5 +1,6 @@
 // Finds the proposals that a ballot leaves in doubt. A crashed chapter may have confirmed something
-// that nobody heard of, and the others can't be sure how it voted, or whether.
+// that nobody heard of, so it counts as a possible voter for every proposal. Its real vote is left
+// out of account, even if another chapter heard it.
 import ./group { Chapter, Group, group_where }
 import ./node { Proposal }
 import ./simulation { Run }
@@ -67,22 +68,39 @@ pub fn doubts_after(run: Run, from: Proposal, to: Size) -> List<Doubt> {
   doubts
 }
 
-// The proposal is among the doubts, or was left out for two others that come before it.
-pub spec fn covers(doubts: [Doubt], proposal: Proposal) -> Bool {
-  (any doubt in doubts { doubt.proposal == proposal })
-    or (doubts.size == 2 and doubts[0].proposal < doubts[1].proposal < proposal)
+fn with_voters(group: Group, run: Run, proposal: Proposal) -> Group {
+  claim every id: Chapter {
+    result.has(id) == (group.has(id) or run.federation.nodes[id].stance().vote == proposal)
+  }
+
+  group_where(id => group.has(id) or run.federation.nodes[id].stance().vote == proposal)
 }
 
-// Keeps the two proposals that come first in the file, each with its earliest doubt. Whichever
-// proposal a fallback is for, the first other one that's in doubt is among them.
+// A question keeps only two doubts: those about the two proposals that come first in the file, each
+// from the earliest ballot that left it in doubt. A skip names the first proposal in doubt other
+// than the fallback's own, and that's always one of these.
 fn first_two(doubts: [Doubt]) -> List<Doubt> {
   claim every doubt in result { doubts.has(doubt) }
-  claim every doubt in doubts { covers(result, doubt.proposal) }
+  claim every doubt in doubts { is_kept_or_crowded_out(doubt.proposal, result) }
 
   first = doubts.min_by(doubt => doubt.proposal) else return []
   others = doubts.filter(doubt => doubt.proposal != first.proposal)
   second = others.min_by(doubt => doubt.proposal) else return [first]
   [first, second]
+}
+
+// What first_two leaves of a doubt about the proposal: one is kept, or else two that come before it
+// in the file are. Either way, the kept doubts stop every ordinary fallback that this one would.
+pub spec fn is_kept_or_crowded_out(proposal: Proposal, kept: [Doubt]) -> Bool {
+  (any doubt in kept { doubt.proposal == proposal })
+    or (kept.size == 2 and kept[0].proposal < kept[1].proposal < proposal)
+}
+
+// Adds those of the proposals `from..to` that the run leaves in doubt, and keeps the first two.
+pub fn with_doubts(known: List<Doubt>, run: Run, from: Proposal, to: Size) -> List<Doubt> {
+  claim adds_the_doubts(run, from, to, known, result)
+
+  first_two(known + doubts_after(run, from, to))
 }
 
 // Each doubt was known before or is a real one of this run, and none of either kind is forgotten.
@@ -94,26 +112,13 @@ pub spec fn adds_the_doubts(run: Run, from: Int, to: Int, before: [Doubt], after
         and has_nobody_to_spare(run.federation.council.trust, doubt.quorum, Group {}))
   })
     and (every proposal: Proposal {
-      if covers(before, proposal) { covers(after, proposal) }
+      if is_kept_or_crowded_out(proposal, before) { is_kept_or_crowded_out(proposal, after) }
     })
     and every proposal: Proposal {
       every group: Group {
-        if from <= proposal < to and puts_in_doubt(run, group, proposal) { covers(after, proposal) }
+        if from <= proposal < to and puts_in_doubt(run, group, proposal) {
+          is_kept_or_crowded_out(proposal, after)
+        }
       }
     }
-}
-
-// Adds those of the proposals `from..to` that the run leaves in doubt, and keeps the first two.
-pub fn with_doubts(known: List<Doubt>, run: Run, from: Proposal, to: Size) -> List<Doubt> {
-  claim adds_the_doubts(run, from, to, known, result)
-
-  first_two(known + doubts_after(run, from, to))
-}
-
-fn with_voters(group: Group, run: Run, proposal: Proposal) -> Group {
-  claim every id: Chapter {
-    result.has(id) == (group.has(id) or run.federation.nodes[id].stance().vote == proposal)
-  }
-
-  group_where(id => group.has(id) or run.federation.nodes[id].stance().vote == proposal)
 }

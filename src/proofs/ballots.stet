@@ -24,7 +24,7 @@ proof fn a_safe_ballot_keeps_one_result(
   proposal: Proposal,
   next: Run,
   doubts: [Doubt],
-  accepted: Votes,
+  accepted: AcceptedProposals,
 ) {
   require not before.fallbacks.is_empty()
   require not has_a_rival(before.accepted, proposal)
