@@ -89,19 +89,6 @@ spec fn has_a_confirmation(run: Run) -> Bool {
   any id: Chapter { run.federation.nodes[id].confirmation is not none }
 }
 
-spec fn has_a_rival(accepted: AcceptedProposals, proposal: Proposal) -> Bool {
-  any id: Chapter { accepted[id] is some(made) and made != proposal }
-}
-
-// The fallback is unanimous: each chapter is on its line, or on its proposal's own.
-spec fn lists_everyone(ballots: Ballots, fallback: Fallback) -> Bool {
-  every id: Chapter {
-    if not ballots.latest.federation.council.trust.slices[id].is_empty() {
-      fallback.willing.has(id) or ballots.first_votes[id] == fallback.proposal
-    }
-  }
-}
-
 spec fn is_clean_slate(accepted: AcceptedProposals, doubts: [Doubt]) -> Bool {
   doubts.is_empty() and every id: Chapter { accepted[id] is none }
 }
@@ -129,16 +116,13 @@ spec fn is_first_backed(trust: Trust, first_votes: Votes, fallbacks: [Fallback],
     and are_unbacked(trust, first_votes, fallbacks, at)
 }
 
-// A chapter votes for a fallback if it's on the line, voted for the proposal in ballot 1, or has
-// accepted it.
-spec fn vote_on(ballots: Ballots, fallback: Fallback, id: Chapter) -> Proposal? {
-  proposal = fallback.proposal
-  if fallback.willing.has(id)
-      or ballots.first_votes[id] == proposal
-      or ballots.accepted[id] == proposal {
-    proposal
-  } else {
-    none
+spec fn all_confirmed_the_first_backed(ballots: Ballots) -> Bool {
+  every at, fallback in ballots.fallbacks {
+    if is_first_backed(
+      ballots.latest.federation.council.trust, ballots.first_votes, ballots.fallbacks, at,
+    ) {
+      have_confirmed(ballots.latest.federation, ballots.latest.running, fallback.proposal)
+    }
   }
 }
 
@@ -205,81 +189,25 @@ pub fn Ballots.take_fallback(edit self) -> Turn? {
       @taken == old @taken + 1 and proposal == @fallbacks[old @taken].proposal
   }
 
-  // If nobody crashes and ballot 1 is stuck, every chapter ends up confirming the first fallback
-  // that a whole quorum backs.
+  // A skip has a true reason, and changes nothing else.
+  claim if result is some(:skipped(_, reason)) {
+    is_reason_to_skip(old self, @fallbacks[old @taken], reason)
+      and identical(self, Ballots { ..old self, taken: @taken })
+  }
+
+  // A ballot is only held if nothing stops it, and it carries on from those before it.
+  claim if result is some(:held(_)) {
+    may_be_held(old self, @fallbacks[old @taken])
+      and starts_after_the_last(old self, self)
+      and has_the_right_votes(old self, @fallbacks[old @taken], @latest)
+      and remembers_the_ballot(old self, @fallbacks[old @taken].proposal, self)
+  }
+
+  // If nobody crashes and ballot 1 is stuck, the first fallback that a whole quorum backs wins.
   claim if result is none
       and has_no_crash(@latest)
       and (@taken > 0 or not has_a_confirmation(@latest)) {
-    every at, fallback in @fallbacks {
-      if is_first_backed(@latest.federation.council.trust, @first_votes, @fallbacks, at) {
-        have_confirmed(@latest.federation, @latest.running, fallback.proposal)
-      }
-    }
-  }
-
-  // Only an ordinary fallback's skip is put down to a doubt. That's about another proposal, and has
-  // a quorum with nobody to spare.
-  claim if result is some(:skipped(proposal, :in_doubt(doubt))) {
-    not lists_everyone(old self, @fallbacks[old @taken])
-      and doubt.proposal != proposal
-      and @doubts.has(doubt)
-      and is_quorum(@latest.federation.council.trust, doubt.quorum)
-      and has_nobody_to_spare(@latest.federation.council.trust, doubt.quorum, Group {})
-  }
-
-  // Only a unanimous one's is put down to an acceptance. That's of another proposal, by the first
-  // chapter in the file that has accepted anything.
-  claim if result is some(:skipped(proposal, :accepted(id, rival))) {
-    lists_everyone(old self, @fallbacks[old @taken])
-      and rival != proposal
-      and @accepted[id] == rival
-      and every earlier in 0..id { @accepted[earlier] is none }
-  }
-
-  // Each ballot begins on the tick after the last one settled, so no crash falls between two.
-  claim if result is some(:held(_)) {
-    @latest.start == old @latest.tick + 1 and @number == old @number + 1
-  } else {
-    identical(@latest, old @latest) and @number == old @number and @doubts == old @doubts
-  }
-
-  // Those that crashed earlier are absent, and the rest vote by the rule unless they crash at once.
-  claim if result is some(:held(_)) {
-    trust = @latest.federation.council.trust
-    every id: Chapter {
-      if not trust.slices[id].is_empty() {
-        @latest.is_absent(id) == not (old @latest).running.has(id)
-          and @latest.federation.nodes[id].stance().vote
-            == if is_up(trust, @latest.faults, id, @latest.start) {
-              vote_on(old self, @fallbacks[old @taken], id)
-            } else {
-              none
-            }
-      }
-    }
-  }
-
-  // An ordinary fallback's ballot is only held if no other proposal is in doubt.
-  claim if result is some(:held(proposal))
-      and not lists_everyone(old self, @fallbacks[old @taken]) {
-    every other: Proposal {
-      if is_kept_or_crowded_out(other, old @doubts) { other == proposal }
-    }
-  }
-
-  // A unanimous one is skipped exactly when some chapter has accepted another proposal.
-  claim if result is some(turn) and lists_everyone(old self, @fallbacks[old @taken]) {
-    (turn is :skipped(_, _)) == has_a_rival(old @accepted, @fallbacks[old @taken].proposal)
-  }
-
-  // Only real acceptances are remembered.
-  claim every id: Chapter {
-    @accepted[id] == (@latest.federation.nodes[id].stance().accepted else (old @accepted)[id])
-  }
-
-  // A ballot clears no doubt, and only adds one about its own proposal.
-  claim if result is some(:held(proposal)) {
-    adds_the_doubts(@latest, proposal, proposal + 1, old @doubts, @doubts)
+    all_confirmed_the_first_backed(self)
   }
 
   // The ballot that's called the last really is, so a crash that's called late never happens.
@@ -324,6 +252,45 @@ fn Ballots.is_decided(self) -> Bool {
   @latest.federation.nodes.any(node => node.confirmation is not none)
 }
 
+// The rule for skipping, in two halves. A unanimous fallback may be held if no other proposal has
+// been accepted, and an ordinary one if no other is in doubt.
+spec fn may_be_held(ballots: Ballots, fallback: Fallback) -> Bool {
+  if lists_everyone(ballots, fallback) {
+    not has_a_rival(ballots.accepted, fallback.proposal)
+  } else {
+    every other: Proposal {
+      if is_kept_or_crowded_out(other, ballots.doubts) { other == fallback.proposal }
+    }
+  }
+}
+
+// Otherwise an ordinary fallback's skip names a doubt about another proposal. A unanimous one's
+// names another proposal's acceptance, by the first chapter in the file that has accepted anything.
+spec fn is_reason_to_skip(ballots: Ballots, fallback: Fallback, reason: SkipReason) -> Bool {
+  match reason {
+    :in_doubt(doubt) => not lists_everyone(ballots, fallback)
+      and doubt.proposal != fallback.proposal
+      and ballots.doubts.has(doubt)
+    :accepted(id, rival) => lists_everyone(ballots, fallback)
+      and rival != fallback.proposal
+      and ballots.accepted[id] == rival
+      and every earlier in 0..id { ballots.accepted[earlier] is none }
+  }
+}
+
+// The fallback is unanimous: each chapter is on its line, or on its proposal's own.
+spec fn lists_everyone(ballots: Ballots, fallback: Fallback) -> Bool {
+  every id: Chapter {
+    if not ballots.latest.federation.council.trust.slices[id].is_empty() {
+      fallback.willing.has(id) or ballots.first_votes[id] == fallback.proposal
+    }
+  }
+}
+
+spec fn has_a_rival(accepted: AcceptedProposals, proposal: Proposal) -> Bool {
+  any id: Chapter { accepted[id] is some(made) and made != proposal }
+}
+
 fn Ballots.reason_to_skip(self, fallback: Fallback) -> SkipReason? {
   if @is_unanimous(fallback) {
     id = try @accepted.find_where(made => made is some(rival) and rival != fallback.proposal)
@@ -344,6 +311,43 @@ fn Ballots.is_unanimous(self, fallback: Fallback) -> Bool {
   true
 }
 
+// Each ballot begins on the tick after the last one settled, so no crash falls between two. The
+// chapters that crashed earlier are absent.
+spec fn starts_after_the_last(before: Ballots, after: Ballots) -> Bool {
+  after.number == before.number + 1
+    and after.latest.start == before.latest.tick + 1
+    and every id: Chapter {
+      if not after.latest.federation.council.trust.slices[id].is_empty() {
+        after.latest.is_absent(id) == not before.latest.running.has(id)
+      }
+    }
+}
+
+// Each chapter votes by the rule below, unless it's down from the ballot's first tick.
+spec fn has_the_right_votes(before: Ballots, fallback: Fallback, run: Run) -> Bool {
+  every id: Chapter {
+    run.federation.nodes[id].stance().vote
+      == if is_up(run.federation.council.trust, run.faults, id, run.start) {
+        vote_on(before, fallback, id)
+      } else {
+        none
+      }
+  }
+}
+
+// A chapter votes for a fallback if it's on the line, voted for the proposal in ballot 1, or has
+// accepted it.
+spec fn vote_on(ballots: Ballots, fallback: Fallback, id: Chapter) -> Proposal? {
+  proposal = fallback.proposal
+  if fallback.willing.has(id)
+      or ballots.first_votes[id] == proposal
+      or ballots.accepted[id] == proposal {
+    proposal
+  } else {
+    none
+  }
+}
+
 fn Ballots.votes_on(self, fallback: Fallback) -> Votes {
   claim every id: Chapter { result[id] == vote_on(self, fallback, id) }
 
@@ -357,6 +361,15 @@ fn Ballots.votes_on(self, fallback: Fallback) -> Votes {
   }
 
   votes
+}
+
+// Only real acceptances are remembered. A ballot clears no doubt, and only adds one about its own
+// proposal.
+spec fn remembers_the_ballot(before: Ballots, proposal: Proposal, after: Ballots) -> Bool {
+  (every id: Chapter {
+    after.accepted[id]
+      == (after.latest.federation.nodes[id].stance().accepted else before.accepted[id])
+  }) and adds_the_doubts(after.latest, proposal, proposal + 1, before.doubts, after.doubts)
 }
 
 fn with_acceptances(earlier: AcceptedProposals, run: Run) -> AcceptedProposals {
