@@ -39,7 +39,7 @@ pub type Ballots {
   claim agree(@accepted)
   // That's because whatever has been accepted is in doubt, which stops its rivals' ordinary
   // fallbacks. The acceptance itself stops their unanimous ones.
-  claim if not @fallbacks.is_empty() { are_in_doubt(@accepted, @doubts) }
+  claim if needs_doubts(@fallbacks) { are_in_doubt(@accepted, @doubts) }
   claim every doubt in @doubts {
     is_quorum(@latest.federation.council.trust, doubt.quorum)
       and has_nobody_to_spare(@latest.federation.council.trust, doubt.quorum, Group {})
@@ -76,6 +76,9 @@ spec fn agree(accepted: AcceptedProposals) -> Bool {
     }
   }
 }
+
+// A doubt only serves to skip a fallback.
+spec fn needs_doubts(fallbacks: [Fallback]) -> Bool { not fallbacks.is_empty() }
 
 spec fn are_in_doubt(accepted: AcceptedProposals, doubts: [Doubt]) -> Bool {
   every id: Chapter {
@@ -155,17 +158,12 @@ pub fn Ballots.new(
       == if is_up(council.trust, faults, id, 0) { question.votes[id] } else { none }
   }
 
-  claim if not question.fallbacks.is_empty() {
+  claim if needs_doubts(question.fallbacks) {
     adds_the_doubts(result.latest, 0, question.proposals.size, [], result.doubts)
   }
 
   first = simulation.run(council, question.votes, faults, rng)
-  doubts: List<Doubt> = if question.fallbacks.is_empty() {
-    []
-  } else {
-    with_doubts([], first, 0, question.proposals.size)
-  }
-
+  doubts = first_doubts(question, first)
   proof acceptances_agree_and_leave_doubt(first)
   proof with_no_crash_a_stuck_ballot_leaves_nothing(first, question.votes)
   accepted = with_acceptances([none; max_chapters], first)
@@ -177,6 +175,13 @@ pub fn Ballots.new(
     fallbacks: question.fallbacks,
     rng,
   }
+}
+
+// With no fallback to skip, nothing would read the doubts. Searching for them anyway makes a small
+// council's question take about a third longer.
+fn first_doubts(question: Question, first: Run) -> List<Doubt> {
+  if question.fallbacks.is_empty() { return [] }
+  with_doubts([], first, 0, question.proposals.size)
 }
 
 // Holds a ballot on the next fallback, or skips it. Returns none once the question is over.
