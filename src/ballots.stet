@@ -13,7 +13,7 @@ import ./simulation {
   Faults, Run, has_a_quorums_votes, has_only_voted_results, have_confirmed_any_winner, is_up,
   knows_who_is_up,
 }
-import ./trust { Trust, has_nobody_to_spare, is_quorum }
+import ./trust { Trust, has_nobody_to_spare, is_in_council, is_quorum }
 
 // The proposal that each chapter has accepted, if any.
 type AcceptedProposals = [Proposal?; max_chapters]
@@ -41,18 +41,18 @@ pub type Ballots {
   // fallbacks. The acceptance itself stops their unanimous ones.
   claim if needs_doubts(@fallbacks) { are_in_doubt(@accepted, @doubts) }
   claim every doubt in @doubts {
-    is_quorum(@latest.federation.council.trust, doubt.quorum)
-      and has_nobody_to_spare(@latest.federation.council.trust, doubt.quorum, Group {})
+    is_quorum(@latest.trust(), doubt.quorum)
+      and has_nobody_to_spare(@latest.trust(), doubt.quorum, Group {})
   }
   // Until somebody crashes, only the lack of a quorum's backing keeps a fallback from winning.
   claim if has_no_crash(@latest) {
     if has_a_confirmation(@latest) {
       @taken == 0
-        or (is_first_backed(@latest.federation.council.trust, @first_votes, @fallbacks, @taken - 1)
+        or (is_first_backed(@latest.trust(), @first_votes, @fallbacks, @taken - 1)
           and have_confirmed(@latest.federation, @latest.running, @fallbacks[@taken - 1].proposal))
     } else {
       is_clean_slate(@accepted, @doubts)
-        and are_unbacked(@latest.federation.council.trust, @first_votes, @fallbacks, @taken)
+        and are_unbacked(@latest.trust(), @first_votes, @fallbacks, @taken)
     }
   }
   claim @taken <= @fallbacks.size and @latest.tick >= 0 and knows_who_is_up(@latest)
@@ -86,7 +86,7 @@ spec fn are_in_doubt(accepted: AcceptedProposals, doubts: [Doubt]) -> Bool {
   }
 }
 
-spec fn has_no_crash(run: Run) -> Bool { is_everyone(run.federation.council.trust, run.running) }
+spec fn has_no_crash(run: Run) -> Bool { is_everyone(run.trust(), run.running) }
 
 spec fn has_a_confirmation(run: Run) -> Bool {
   any id: Chapter { run.federation.nodes[id].confirmation is not none }
@@ -121,9 +121,7 @@ spec fn is_first_backed(trust: Trust, first_votes: Votes, fallbacks: [Fallback],
 
 spec fn all_confirmed_the_first_backed(ballots: Ballots) -> Bool {
   every at, fallback in ballots.fallbacks {
-    if is_first_backed(
-      ballots.latest.federation.council.trust, ballots.first_votes, ballots.fallbacks, at,
-    ) {
+    if is_first_backed(ballots.latest.trust(), ballots.first_votes, ballots.fallbacks, at) {
       have_confirmed(ballots.latest.federation, ballots.latest.running, fallback.proposal)
     }
   }
@@ -286,7 +284,7 @@ spec fn is_reason_to_skip(ballots: Ballots, fallback: Fallback, reason: SkipReas
 // The fallback is unanimous: each chapter is on its line, or on its proposal's own.
 spec fn lists_everyone(ballots: Ballots, fallback: Fallback) -> Bool {
   every id: Chapter {
-    if not ballots.latest.federation.council.trust.slices[id].is_empty() {
+    if is_in_council(ballots.latest.trust(), id) {
       fallback.willing.has(id) or ballots.first_votes[id] == fallback.proposal
     }
   }
@@ -309,7 +307,7 @@ fn Ballots.is_unanimous(self, fallback: Fallback) -> Bool {
   claim result == lists_everyone(self, fallback)
 
   for id in 0..max_chapters {
-    if @latest.federation.council.trust.slices[id].is_empty() { continue }
+    if not @latest.trust().has_chapter(id) { continue }
     if not fallback.willing.has(id) and @first_votes[id] != fallback.proposal { return false }
   }
 
@@ -322,7 +320,7 @@ spec fn starts_after_the_last(before: Ballots, after: Ballots) -> Bool {
   after.number == before.number + 1
     and after.latest.start == before.latest.tick + 1
     and every id: Chapter {
-      if not after.latest.federation.council.trust.slices[id].is_empty() {
+      if is_in_council(after.latest.trust(), id) {
         after.latest.is_absent(id) == not before.latest.running.has(id)
       }
     }
@@ -332,7 +330,7 @@ spec fn starts_after_the_last(before: Ballots, after: Ballots) -> Bool {
 spec fn has_the_right_votes(before: Ballots, fallback: Fallback, run: Run) -> Bool {
   every id: Chapter {
     run.federation.nodes[id].stance().vote
-      == if is_up(run.federation.council.trust, run.faults, id, run.start) {
+      == if is_up(run.trust(), run.faults, id, run.start) {
         vote_on(before, fallback, id)
       } else {
         none

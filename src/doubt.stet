@@ -4,14 +4,14 @@
 import ./group { Chapter, Group, group_where }
 import ./node { Proposal }
 import ./simulation { Run }
-import ./trust { has_nobody_to_spare, is_quorum, is_subset }
+import ./trust { has_nobody_to_spare, is_in_council, is_quorum, is_subset }
 
 // The running chapters can't rule out that the quorum voted for the proposal.
 pub data Doubt { proposal: Proposal, quorum: Group }
 
 // The group is a quorum, and each of its members voted for the proposal in this run or has crashed.
 pub spec fn puts_in_doubt(run: Run, group: Group, proposal: Proposal) -> Bool {
-  is_quorum(run.federation.council.trust, group) and every member: Chapter {
+  is_quorum(run.trust(), group) and every member: Chapter {
     if group.has(member) {
       run.federation.nodes[member].stance().vote == proposal or not run.running.has(member)
     }
@@ -23,7 +23,7 @@ pub spec fn are_the_doubts(run: Run, from: Int, to: Int, doubts: [Doubt]) -> Boo
   (every doubt in doubts {
     from <= doubt.proposal < to
       and puts_in_doubt(run, doubt.quorum, doubt.proposal)
-      and has_nobody_to_spare(run.federation.council.trust, doubt.quorum, Group {})
+      and has_nobody_to_spare(run.trust(), doubt.quorum, Group {})
   })
     and every proposal: Proposal {
       every group: Group {
@@ -38,10 +38,10 @@ pub spec fn are_the_doubts(run: Run, from: Int, to: Int, doubts: [Doubt]) -> Boo
 pub fn doubts_after(run: Run, from: Proposal, to: Size) -> List<Doubt> {
   claim are_the_doubts(run, from, to, result)
 
-  trust = run.federation.council.trust
-  crashed = group_where(id => not trust.slices[id].is_empty() and not run.running.has(id))
+  trust = run.trust()
+  crashed = group_where(id => trust.has_chapter(id) and not run.running.has(id))
   prove every id: Chapter {
-    crashed.has(id) == (not trust.slices[id].is_empty() and not run.running.has(id))
+    crashed.has(id) == (is_in_council(trust, id) and not run.running.has(id))
   }
 
   // At most ten proposals have voters, and this one search does for all the rest.
@@ -109,7 +109,7 @@ pub spec fn adds_the_doubts(run: Run, from: Int, to: Int, before: [Doubt], after
     before.has(doubt)
       or (from <= doubt.proposal < to
         and puts_in_doubt(run, doubt.quorum, doubt.proposal)
-        and has_nobody_to_spare(run.federation.council.trust, doubt.quorum, Group {}))
+        and has_nobody_to_spare(run.trust(), doubt.quorum, Group {}))
   })
     and (every proposal: Proposal {
       if is_kept_or_crowded_out(proposal, before) { is_kept_or_crowded_out(proposal, after) }

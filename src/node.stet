@@ -137,9 +137,7 @@ pub fn Node.hear(edit self, message: Message) {
   claim @stance() == (old self).stance() and @confirmation == old @confirmation
 
   if message.from == @id { return }
-  if @view.trust.slices[message.from].is_empty() {
-    @view.trust.slices[message.from] = message.slices
-  }
+  if not @view.has_heard_from(message.from) { @view.trust.slices[message.from] = message.slices }
 
   edit known = @view.stances[message.from]
   if known.vote is none { known.vote = message.stance.vote }
@@ -178,6 +176,9 @@ pub fn Node.try_confirm(edit self) -> Confirmation? {
   @confirmation = @view.find_confirmation(@id)
   @confirmation
 }
+
+// Every message carries its sender's slices, so a node lacks them only until the first one comes.
+fn View.has_heard_from(self, peer: Chapter) -> Bool { not @trust.slices[peer].is_empty() }
 
 fn View.accept_by_quorum(self, id: Chapter) -> Acceptance? {
   claim if result is some(found) { may_accept(self, id, found.proposal, found.grounds) }

@@ -6,11 +6,11 @@ import ./federation {
 }
 import ./group { Chapter, Group, group_where }
 import ./node { Proposal, all_accepted, is_idle, may_accept, may_confirm }
-import ./trust { Trust, intersect, is_blocking_set, is_quorum, is_subset }
+import ./trust { Trust, intersect, is_blocking_set, is_in_council, is_quorum, is_subset }
 
 // The group is the whole council.
 pub spec fn is_everyone(trust: Trust, group: Group) -> Bool {
-  every id: Chapter { group.has(id) == (trust.slices[id].size > 0) }
+  every id: Chapter { group.has(id) == is_in_council(trust, id) }
 }
 
 pub spec fn have_confirmed(federation: Federation, group: Group, proposal: Proposal) -> Bool {

@@ -11,7 +11,7 @@ import ./group { Chapter, Group, group_where, max_chapters }
 import ./history { Event, History, has_accepted, has_confirmed, has_voted }
 import ./node { Confirmation, Node, Proposal, Stance, Votes, is_idle }
 import ./progress { have_confirmed, is_everyone, winner_is_confirmed }
-import ./trust { Trust, is_quorum }
+import ./trust { Trust, is_in_council, is_quorum }
 
 const max_delay = 5        // A message takes from one tick to this many.
 const resend_interval = 5  // A node repeats itself this often, since it can't tell what was lost.
@@ -33,16 +33,12 @@ pub type Run {
   pub readonly sent: Int = 0,
   pub readonly lost: Int = 0,
   pub readonly faults: Faults,
-  chapters: List<Chapter>,
   rng: random.Rng,
 }
-  claim @history.trust == @federation.council.trust
-  claim every id: Chapter {
-    @chapters.has(id) == not @federation.council.trust.slices[id].is_empty()
-  }
+  claim @history.trust == @trust()
   // The history has all that the nodes did, and nothing that they didn't.
   claim every id: Chapter { is_recorded(@history.events, id, @federation.nodes[id]) }
-  claim every event in @history.events { is_timely(@federation.council.trust, @faults, event) }
+  claim every event in @history.events { is_timely(@trust(), @faults, event) }
   claim every method {
     @federation.council == old @federation.council
       and @faults == old @faults
@@ -60,14 +56,14 @@ spec fn is_recorded(events: [Event], id: Chapter, node: Node) -> Bool {
     }
 }
 
-// The chapter exists, and hasn't crashed in this tick or an earlier one.
+// The chapter is in the council, and hasn't crashed in this tick or an earlier one.
 pub spec fn is_up(trust: Trust, faults: Faults, id: Chapter, tick: Int) -> Bool {
-  not trust.slices[id].is_empty() and not (faults.crash_ticks[id] is some(due) and 0 <= due <= tick)
+  is_in_council(trust, id) and not (faults.crash_ticks[id] is some(due) and 0 <= due <= tick)
 }
 
 pub spec fn knows_who_is_up(run: Run) -> Bool {
   every id: Chapter {
-    run.running.has(id) == is_up(run.federation.council.trust, run.faults, id, run.tick)
+    run.running.has(id) == is_up(run.trust(), run.faults, id, run.tick)
   }
 }
 
@@ -140,9 +136,7 @@ pub fn run(council: Council, votes: Votes, faults: Faults, rng: random.Rng, star
   }
 
   claim every id: Chapter {
-    if not council.trust.slices[id].is_empty() {
-      accounts_for_crash(result, id, faults.crash_ticks[id])
-    }
+    if is_in_council(council.trust, id) { accounts_for_crash(result, id, faults.crash_ticks[id]) }
   }
 
   // Nothing is accepted or confirmed unless a whole quorum was given that vote.
@@ -153,15 +147,14 @@ pub fn run(council: Council, votes: Votes, faults: Faults, rng: random.Rng, star
     have_confirmed_any_winner(result.federation, result.running, votes)
   }
 
-  chapters = group_where(id => not council.trust.slices[id].is_empty())
-  running = group_where(id => chapters.has(id) and not faults.has_crashed_before(id, start))
+  running =
+    group_where(id => council.trust.has_chapter(id) and not faults.has_crashed_before(id, start))
   var state = Run {
     federation: Federation(council),
     running,
     history: History(council.trust),
     start,
     tick: start,
-    chapters: chapters.members(),
     faults,
     rng,
   }
@@ -187,6 +180,8 @@ pub fn run(council: Council, votes: Votes, faults: Faults, rng: random.Rng, star
 fn Faults.has_crashed_before(self, id: Chapter, tick: Int) -> Bool {
   @crash_ticks[id] is some(due) and 0 <= due < tick
 }
+
+pub fn Run.trust(self) -> read Trust { @federation.council.trust }
 
 // The chapter crashed before this run began.
 pub fn Run.is_absent(self, id: Chapter) -> Bool { @faults.has_crashed_before(id, @start) }
@@ -280,7 +275,7 @@ fn Run.take_turns(edit self, informed: Group) {
 
 // Returns true if the node has something new to tell the others.
 fn Run.advance(edit self, id: Chapter) -> Bool {
-  proved require is_up(@federation.council.trust, @faults, id, @tick)
+  proved require is_up(@trust(), @faults, id, @tick)
   claim have_same_votes(@federation, old @federation)
   claim is_idle(@federation.nodes[id]) and agree_apart_from(id, @federation, old @federation)
 
@@ -291,7 +286,7 @@ fn Run.advance(edit self, id: Chapter) -> Bool {
 }
 
 fn Run.broadcast(edit self, from: Chapter) {
-  proved require is_up(@federation.council.trust, @faults, from, @tick)
+  proved require is_up(@trust(), @faults, from, @tick)
   claim identical(@federation.nodes, old @federation.nodes)
 
   // Each message that's counted as sent is either counted as lost, or on its way.
@@ -301,18 +296,20 @@ fn Run.broadcast(edit self, from: Chapter) {
   // With no loss, a message is on its way to each of the council's other chapters.
   claim if @faults.loss == 0 {
     every to: Chapter {
-      if to != from and not @federation.council.trust.slices[to].is_empty() {
-        is_on_its_way(@federation, from, to, @tick)
-      }
+      if to != from and is_in_council(@trust(), to) { is_on_its_way(@federation, from, to, @tick) }
     }
   }
 
-  peers = @chapters.filter(id => id != from)
-  for at, to in peers {
+  for to in 0..max_chapters {
     invariant if @faults.loss == 0 {
-      every earlier in peers[..at] { is_on_its_way(@federation, from, earlier, @tick) }
+      every earlier in 0..to {
+        if earlier != from and is_in_council(@trust(), earlier) {
+          is_on_its_way(@federation, from, earlier, @tick)
+        }
+      }
     }
 
+    if to == from or not @trust().has_chapter(to) { continue }
     @sent += 1
     if @rng.below(100) < @faults.loss {
       @lost += 1

@@ -7,6 +7,9 @@ pub data Trust { slices: List<List<Group>> } where slices.size == max_chapters
 
 pub fn Trust.empty() -> Trust { Trust { slices: List.filled(max_chapters, List<Group>()) } }
 
+// The council is the chapters that have slices, which may be fewer than ten.
+pub spec fn is_in_council(trust: Trust, id: Chapter) -> Bool { trust.slices[id].size > 0 }
+
 // The spec's definition: a quorum isn't empty, and contains a full slice for each of its members.
 pub spec fn is_quorum(trust: Trust, group: Group) -> Bool {
   (any member: Chapter { group.has(member) }) and every member: Chapter {
@@ -55,17 +58,23 @@ pub spec fn intersect(left: Group, right: Group) -> Bool {
   any chapter: Chapter { left.has(chapter) and right.has(chapter) }
 }
 
-// Every chapter that a slice names has slices of its own.
+pub fn Trust.has_chapter(self, id: Chapter) -> Bool {
+  claim result == is_in_council(self, id)
+
+  not @slices[id].is_empty()
+}
+
+// Every chapter that a slice names is in the council.
 pub fn Trust.is_complete(self) -> Bool {
   claim result == every id: Chapter {
     every slice in @slices[id] {
       every peer: Chapter {
-        if slice.has(peer) { not @slices[peer].is_empty() }
+        if slice.has(peer) { is_in_council(self, peer) }
       }
     }
   }
 
-  chapters = group_where(id => not @slices[id].is_empty())
+  chapters = group_where(id => @has_chapter(id))
   @slices.all(own => own.all(slice => chapters.includes(slice)))
 }
 

@@ -22,6 +22,10 @@ test "the quorum that's found has nobody to spare" {
   expect chain().find_quorum(Group.of([0, 1, 2])) is none
 }
 
+test "the council is the chapters that have slices" {
+  expect group_where(id => chain().has_chapter(id)) == Group.of([0, 1, 2, 3])
+}
+
 test "trust is incomplete if a slice names a chapter that has none" {
   expect chain().is_complete()
   expect not trust_of([[[1], [2]], [[0]]]).is_complete()

@@ -69,9 +69,7 @@ proof fn with_no_crash_a_stuck_ballot_leaves_nothing(run: Run, votes: Votes) {
   }
 
   if not has_no_crash(run) or has_a_confirmation(run) { return }
-  prove every proposal: Proposal {
-    not has_a_quorums_votes(run.federation.council.trust, votes, proposal)
-  }
+  prove every proposal: Proposal { not has_a_quorums_votes(run.trust(), votes, proposal) }
 }
 
 proof fn with_no_crash_backing_decides(
@@ -89,7 +87,7 @@ proof fn with_no_crash_backing_decides(
   require adds_the_doubts(next, fallback.proposal, fallback.proposal + 1, before.doubts, doubts)
   claim if has_no_crash(next) {
     has_no_crash(before.latest)
-      and if is_backed(next.federation.council.trust, before.first_votes, fallback) {
+      and if is_backed(next.trust(), before.first_votes, fallback) {
         has_a_confirmation(next)
           and have_confirmed(next.federation, next.running, fallback.proposal)
       } else {
@@ -100,7 +98,7 @@ proof fn with_no_crash_backing_decides(
   }
 
   if not has_no_crash(next) { return }
-  trust = next.federation.council.trust
+  trust = next.trust()
   prove has_no_crash(before.latest)
   prove every id: Chapter { before.accepted[id] is none }
   with_no_crash_a_stuck_ballot_leaves_nothing(next, votes)
