@@ -56,6 +56,20 @@ test "an unknown word doesn't hide an earlier mistake that it can't have caused"
   expect complaint("chapter a: a a\nchaper b: a") == "line 1: a is listed twice"
 }
 
+test "a mistake in naming a chapter, or an unprintable character, is blamed before any other" {
+  above = each("chapter a: b", "chapter a: a a", "chaper a: a", "proposal x:")
+  expect parse("{above}\nchapter 2nd: a\n# \u{1b}") fails :at_line(2, :bad_name("2nd"))
+  expect parse("{above}\n# \u{1b}\nchapter 2nd: a") fails :at_line(2, :unprintable)
+}
+
+test "a line's own mistake is blamed before its lack of a question, and that before no chapters" {
+  keyword = each("proposal", "fallback")
+  expect parse("chapter a: a\n{keyword} x") fails :at_line(2, :bad_proposal)
+  expect parse("chapter a: a\n{keyword} x: b") fails :at_line(2, :unknown_chapter("b"))
+  expect parse("proposal -:") fails :at_line(1, :no_question)
+  expect parse("fallback x:") fails :at_line(1, :unknown_proposal("x"))
+}
+
 test "a comment can't hide a chapter behind a lone carriage return" {
   expect complaint("chapter a: a\n# New this year\rchapter b: b")
     == "line 2: there's a character that can't be printed"
