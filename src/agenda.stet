@@ -80,37 +80,103 @@ fn Problem.message(self) -> Text {
 }
 
 pub fn parse(text: Str) -> Agenda fails Error {
-  // The names are read first, since a slice may name a chapter that comes later.
+  // The names are read first, since a line may name a chapter that comes later.
+  names = read_names(text)
+  agenda = read_entries(text, names) catch e { fail mistake_to_blame(text, e) }
+  if agenda.names.is_empty() { fail Error.no_chapters }
+  agenda
+}
+
+fn read_names(text: Str) -> List<Text> fails Error {
   var names = List<Text>(), taken = NameSet()
   for_each_entry(text, (word, rest) => {
     if Keyword.from_name(word) == :chapter { add_name(edit names, edit taken, cut_chapter(rest).0) }
   })
 
-  var agenda = Agenda { names, trust: Trust.empty() }
-  var asked = NameSet()
-  var proposed = NameSet(), fallen_back_on = Set<Proposal>()  // Under the latest question.
-  for_each_entry(text, (word, rest) => {
-    match known_keyword(word) {
-      :chapter => agenda.add_slices(rest)
-      :question => {
-        agenda.add_question(rest, edit asked)
-        proposed = NameSet()
-        fallen_back_on = Set()
-      }
-      :proposal => agenda.add_proposal(rest, edit proposed)
-      :fallback => agenda.add_fallback(rest, proposed, edit fallen_back_on)
-    }
-  }) catch e {
-    // The chapter may be on a later line whose first word was mistyped, so that's blamed first.
-    if e is :at_line(_, :unknown_chapter(_)) {
-      for_each_entry(text, (word, _) => { _ = known_keyword(word) })
-    }
+  names
+}
 
-    fail e
+fn read_entries(text: Str, take names: List<Text>) -> Agenda fails Error {
+  var reader = Reader { agenda: Agenda { names, trust: Trust.empty() } }
+  for_each_entry(text, (word, rest) => reader.read(known_keyword(word), rest))
+  reader.finish_question()
+  reader.agenda
+}
+
+// An unknown chapter may be on a later line whose first word was mistyped, so that's blamed first.
+fn mistake_to_blame(text: Str, take found: Error) -> Error {
+  if found is :at_line(_, :unknown_chapter(_)) {
+    for_each_entry(text, (word, _) => { _ = known_keyword(word) }) catch typo { return typo }
   }
 
-  if agenda.names.is_empty() { fail Error.no_chapters }
-  agenda
+  found
+}
+
+type Reader {
+  agenda: Agenda,  // A question is added once all of its lines have been read.
+  titles: NameSet = NameSet(),
+  draft: Draft? = none,  // There's none above the first question.
+}
+
+// The question that's being read.
+type Draft {
+  title: Text,
+  question: Question = Question {},
+  proposed: NameSet = NameSet(),
+  fallen_back_on: Set<Proposal> = Set(),
+}
+
+fn Reader.read(edit self, keyword: Keyword, entry: Str) {
+  match keyword {
+    :chapter => @agenda.add_slices(entry)
+    :question => @start_question(entry)
+    :proposal => {
+      (name, listed) = cut_proposal(entry)
+      voters = @agenda.read_group(listed.words().list())
+      edit draft = @draft else fail Problem.no_question
+      draft.add_proposal(name, voters, @agenda.names)
+    }
+    :fallback => {
+      (name, listed) = cut_proposal(entry)
+      willing = @agenda.read_group(listed.words().list())
+      edit draft = @draft else fail Problem.unknown_proposal(name)
+      draft.add_fallback(name, willing)
+    }
+  }
+}
+
+fn Reader.start_question(edit self, title: Str) {
+  if looks_blank(title) { fail Problem.no_title }
+
+  // Asking twice would be a way to have both of two contradictory answers confirmed.
+  if not @titles.add(title) { fail Problem.repeated_question }
+  @finish_question()
+  @draft = Draft { title }
+}
+
+fn Reader.finish_question(edit self) {
+  draft = @draft.take() else return
+  @agenda.questions[take draft.title] = take draft.question
+}
+
+fn Draft.add_proposal(edit self, name: Str, voters: Group, chapter_names: [Text]) {
+  if reading(name) == no_vote { fail Problem.reserved_proposal }
+  if not @proposed.add(name) { fail Problem.repeated_proposal(name) }
+  for voter in voters.members() {
+    if @question.votes[voter] is not none { fail Problem.second_vote(chapter_names[voter]) }
+    @question.votes[voter] = @question.proposals.size
+  }
+
+  @question.proposals.push(name)
+}
+
+fn Draft.add_fallback(edit self, name: Str, willing: Group) {
+  proposal = @proposed.position(name) else fail Problem.unknown_proposal(name)
+
+  // It isn't enough that the name reads the same.
+  if @question.proposals[proposal] != name { fail Problem.unknown_proposal(name) }
+  if not @fallen_back_on.add(proposal) { fail Problem.second_fallback(name) }
+  @question.fallbacks.push(Fallback { proposal, willing })
 }
 
 // Passes on the first word and the rest of each line that isn't blank or a comment.
@@ -183,46 +249,6 @@ fn Agenda.read_alternative(self, words: [Str]) -> List<Group> {
   if words.get(1) != "of" or not (1 <= needed <= words.size - 2) { fail Problem.bad_threshold }
   pool = @read_group(words[2..])
   all_groups().filter(peers => pool.includes(peers) and peers.members().size == needed)
-}
-
-fn Agenda.add_question(edit self, title: Str, edit asked: NameSet) {
-  if looks_blank(title) { fail Problem.no_title }
-
-  // Asking twice would be a way to have both of two contradictory answers confirmed.
-  if not asked.add(title) { fail Problem.repeated_question }
-  @questions[title] = Question {}
-}
-
-fn Agenda.add_proposal(edit self, entry: Str, edit proposed: NameSet) {
-  (name, listed) = cut_proposal(entry)
-  voters = @read_group(listed.words().list())
-  if @questions.is_empty() { fail Problem.no_question }
-  edit question = @questions.value_at(@questions.size - 1)
-  if reading(name) == no_vote { fail Problem.reserved_proposal }
-  if not proposed.add(name) { fail Problem.repeated_proposal(name) }
-  for voter in voters.members() {
-    if question.votes[voter] is not none { fail Problem.second_vote(@names[voter]) }
-    question.votes[voter] = question.proposals.size
-  }
-
-  question.proposals.push(name)
-}
-
-fn Agenda.add_fallback(
-  edit self,
-  entry: Str,
-  proposed: NameSet,
-  edit fallen_back_on: Set<Proposal>,
-) {
-  (name, listed) = cut_proposal(entry)
-  willing = @read_group(listed.words().list())
-  proposal = proposed.position(name) else fail Problem.unknown_proposal(name)
-  edit question = @questions.value_at(@questions.size - 1)
-
-  // It isn't enough that the name reads the same.
-  if question.proposals[proposal] != name { fail Problem.unknown_proposal(name) }
-  if not fallen_back_on.add(proposal) { fail Problem.second_fallback(name) }
-  question.fallbacks.push(Fallback { proposal, willing })
 }
 
 fn Agenda.read_group(self, names: [Str]) -> Group {
