@@ -31,6 +31,7 @@ pub type Problem =
   | unprintable
   | unknown_keyword
   | no_colon
+  | blank_name
   | bad_name(Text)
   | too_many_chapters
   | repeated_chapter(Text)
@@ -59,7 +60,7 @@ fn Problem.message(self) -> Text {
   match self {
     :unprintable => "there's a character that can't be printed"
     :unknown_keyword => "expected 'chapter', 'question', 'proposal' or 'fallback'"
-    :no_colon => "expected a name, a colon and then chapters"
+    :no_colon | :blank_name => "expected a name, a colon and then chapters"
     :bad_name(name) => "'{name}' isn't one word with no digit at its start and no commas, | or @"
     :too_many_chapters => "there can't be more than {max_chapters} chapters"
     :repeated_chapter(name) => "there's already a chapter called {name}"
@@ -199,7 +200,7 @@ fn known_keyword(word: Str) -> Keyword { Keyword.from_name(word) else fail Probl
 // Cuts a chapter's name from its slices.
 fn cut_chapter(entry: Str) -> (Str, Str) {
   (label, some(chapters)) = entry.cut_last(':') else fail Problem.no_colon
-  if looks_blank(label) { fail Problem.no_colon }
+  if looks_blank(label) { fail Problem.blank_name }
   (label.trim(), chapters)
 }
 

@@ -37,7 +37,10 @@ test "a mistake in the chapters is reported with its line" {
   expect complaint("chapter a: b") == "line 1: there's no chapter called b"
   expect complaint("chapter a: a\nchapter a: a") == "line 2: there's already a chapter called a"
   expect complaint("chapter a: a a") == "line 1: a is listed twice"
-  expect parse(each("chapter", "chapter a", "chapter : a")) fails :at_line(1, :no_colon)
+  expect parse(each("chapter", "chapter a")) fails :at_line(1, :no_colon)
+  expect parse("chapter : a") fails :at_line(1, :blank_name)
+  expect complaint(each("chapter a", "chapter : a"))
+    == "line 1: expected a name, a colon and then chapters"
   expect parse(each("chapter a:", "chapter a: a |")) fails :at_line(1, :empty_slice)
   expect parse("chapter a\u{1b}: a") fails :at_line(1, :unprintable)
 }
@@ -318,7 +321,7 @@ test "a chapter's name is refused just if a space or a comma would part it in a 
 test "a name of any kind is refused unless some of it can be seen" (seed: Int) {
   var rng = random.new(seed)
   blank = random_gap(rng.chance(0.5), edit rng)
-  expect parse("{sample}chapter {blank}: a") fails :at_line(5, :no_colon)
+  expect parse("{sample}chapter {blank}: a") fails :at_line(5, :blank_name)
   expect parse("{sample}question {blank}") fails :at_line(5, :no_title)
   expect parse("{sample}proposal {blank}: b") fails :at_line(5, :bad_proposal)
   expect parse("{sample}question {blank}.{blank}\nproposal {blank}.{blank}: b") succeeds
