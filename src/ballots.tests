@@ -1,5 +1,5 @@
 import ./group { Group }
-import ./helpers { three_of_four }
+import ./helpers { confirmed, crashing }
 import ./simulation { Loss }
 
 // Any three of these four chapters are a quorum.
@@ -13,12 +13,8 @@ const four = """
   """
 
 fn first_ballot(lines: Str, faults: Faults = Faults {}) -> Ballots {
-  question = agenda.parse(four + lines).questions["Q"]
-  Ballots(Council(three_of_four()), question, faults, random.new(1))
-}
-
-fn Ballots.confirmed(self) -> List<Proposal?> {
-  @latest.federation.nodes[..4].map(node => node.confirmation?.proposal)
+  parsed = agenda.parse(four + lines)
+  Ballots(Council(parsed.trust), parsed.questions["Q"], faults, random.new(1))
 }
 
 test "fallbacks are held in turn, until one is confirmed" {
@@ -33,42 +29,40 @@ test "fallbacks are held in turn, until one is confirmed" {
   settled = ballots.latest.tick
   expect not ballots.is_at_last() and ballots.take_fallback() == :held(2)
   expect ballots.number == 2 and ballots.latest.start == settled + 1
-  expect ballots.confirmed() == [none, none, none, none]
+  expect confirmed(ballots.latest.federation) == [none, none, none, none]
   expect not ballots.is_at_last() and ballots.take_fallback() == :held(1)
-  expect ballots.number == 3 and ballots.confirmed() == [1, 1, 1, 1]
+  expect ballots.number == 3 and confirmed(ballots.latest.federation) == [1, 1, 1, 1]
   expect ballots.is_at_last() and ballots.take_fallback() is none
 }
 
 test "an ordinary fallback is skipped while another proposal is in doubt, but not while its own is" {
-  var faults = Faults {}
-  faults.crash_ticks[3] = 0
-  var ballots =
-    first_ballot("proposal x: a b\nproposal y: c\nfallback y: a b\nfallback x: c", faults)
+  lines = "proposal x: a b\nproposal y: c\nfallback y: a b\nfallback x: c"
+  var ballots = first_ballot(lines, crashing([(3, 0)]))
   expect ballots.take_fallback()
     == :skipped(1, :in_doubt(Doubt { proposal: 0, quorum: Group.of([0, 1, 3]) }))
   expect ballots.number == 1 and not ballots.is_at_last()
-  expect ballots.take_fallback() == :held(0) and ballots.confirmed() == [0, 0, 0, none]
+  expect ballots.take_fallback() == :held(0)
+    and confirmed(ballots.latest.federation) == [0, 0, 0, none]
 }
 
 test "a later crash doesn't put an earlier ballot's proposal in doubt" {
   lines = "proposal x: a b\nproposal y: c\nproposal z:\nfallback z:\nfallback y: a b"
-  var faults = Faults {}
-  faults.crash_ticks[3] = first_ballot(lines).latest.tick + 1
-  var ballots = first_ballot(lines, faults)
+  settled = first_ballot(lines).latest.tick
+  var ballots = first_ballot(lines, crashing([(3, settled + 1)]))
   expect ballots.take_fallback() == :held(2) and not ballots.latest.running.has(3)
-  expect ballots.take_fallback() == :held(1) and ballots.confirmed() == [1, 1, 1, none]
+  expect ballots.take_fallback() == :held(1)
+    and confirmed(ballots.latest.federation) == [1, 1, 1, none]
 }
 
 test "whoever crashes and whenever, only one proposal is ever accepted" (seed: Int, loss: Loss) {
   var rng = random.new(seed)
-  var faults = Faults { loss }
-  for _ in 0..rng.between(1, 2) { faults.crash_ticks[rng.below(4)] = rng.below(20) }
+  crashes = List.filled_by(rng.between(1, 2), _ => (Chapter(rng.below(4)), rng.below(20)))
 
   // Each of these would be confirmed if it had a ballot to itself.
   first_voters = rng.choice(["a b", "a b c"]) else panic("no voters")
   var ballots = first_ballot(
     "proposal x: {first_voters}\nproposal y:\nproposal z:\nfallback y: b c d\nfallback z: a b c d",
-    faults,
+    crashing(crashes, loss),
   )
   var accepted = Set<Proposal>()
   loop {
@@ -79,18 +73,12 @@ test "whoever crashes and whenever, only one proposal is ever accepted" (seed: I
   expect accepted.size <= 1
 }
 
-fn crashing(crashes: [(Chapter, Int)]) -> Faults {
-  var faults = Faults {}
-  for (id, tick) in crashes { faults.crash_ticks[id] = tick }
-  faults
-}
-
 test "a fallback is unanimous if its line and its proposal's list everyone between them" {
   line = each("a b c d", "a b d")
   var ballots =
     first_ballot("proposal x: a b\nproposal y: c\nfallback y: {line}", crashing([(3, 0)]))
   expect not ballots.is_at_last() and ballots.take_fallback() == :held(1)
-  expect ballots.confirmed() == [1, 1, 1, none]
+  expect confirmed(ballots.latest.federation) == [1, 1, 1, none]
 }
 
 test "one missing chapter makes a fallback ordinary, even if it abstained or has crashed" {
@@ -124,15 +112,15 @@ test "a unanimous fallback is skipped just when a rival was accepted, whatever i
   lines = "proposal x: a b c\nproposal y:\nproposal z:\nfallback y: a b c d\nfallback z: a b c d"
   var outcomes = Set<(Bool, Bool)>()
   for seed in 0..500 {
-    var rng = random.new(seed), faults = Faults { loss: rng.below(80) }
-    faults.crash_ticks[rng.below(4)] = rng.below(12)
-    faults.crash_ticks[rng.below(4)] = rng.below(60)
+    var rng = random.new(seed)
+    loss = rng.below(80)
+    faults = crashing([(rng.below(4), rng.below(12)), (rng.below(4), rng.below(60))], loss)
     var ballots = first_ballot(lines, faults)
     var is_any_accepted = traces_an_acceptance(ballots.latest)
     for proposal in 1..=2 {
       votes: Votes = [proposal; max_chapters]
       start = ballots.latest.tick + 1
-      alone = simulation.run(Council(three_of_four()), votes, faults, random.new(1), start)
+      alone = simulation.run(ballots.latest.federation.council, votes, faults, random.new(1), start)
       turn = ballots.take_fallback() else break
       expect (turn is :skipped(_, _)) == is_any_accepted
       _ = outcomes.add((is_any_accepted, traces_an_acceptance(alone)))

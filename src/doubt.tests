@@ -1,15 +1,14 @@
 import random
 import ./council { Council }
 import ./group { max_chapters }
-import ./helpers { three_of_four }
+import ./helpers { crashing, three_of_four }
 import ./node { Votes }
-import ./simulation { Faults }
 
 // Any three of the four chapters are a quorum. Those in `crashed` are down from the start.
 fn ballot_of_four(cast: [Proposal?], crashed: [Chapter], start: Int = 0) -> Run {
-  var votes: Votes = [none; max_chapters], faults = Faults {}
+  var votes: Votes = [none; max_chapters]
   for id, vote in cast { votes[id] = vote }
-  for id in crashed { faults.crash_ticks[id] = 0 }
+  faults = crashing(crashed.map(id => (id, 0)))
   simulation.run(Council(three_of_four()), votes, faults, random.new(1), start)
 }
 

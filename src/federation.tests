@@ -1,4 +1,4 @@
-import ./helpers { three_of_four }
+import ./helpers { confirmed, three_of_four }
 
 fn voted(votes: [Proposal]) -> Federation {
   var federation = Federation(Council(three_of_four()))
@@ -19,16 +19,12 @@ fn Federation.meet(edit self, group: [Chapter]) {
   }
 }
 
-fn Federation.confirmed(self) -> List<Proposal?> {
-  @nodes[..4].map(node => node.confirmation?.proposal)
-}
-
 test "three confirm while the fourth is cut off, and it comes round later" {
   var federation = voted([7, 7, 7, 8])
   federation.meet([0, 1, 2])
-  expect federation.confirmed() == [none, none, none, none]
+  expect confirmed(federation) == [none, none, none, none]
   federation.meet([0, 1, 2])
-  expect federation.confirmed() == [7, 7, 7, none]
+  expect confirmed(federation) == [7, 7, 7, none]
   federation.meet([1, 2, 3])
   expect federation.nodes[3].confirmation
     == Confirmation { proposal: 7, quorum: Group.of([1, 2, 3]) }
@@ -37,7 +33,7 @@ test "three confirm while the fourth is cut off, and it comes round later" {
 test "a tie confirms nothing" {
   var federation = voted([7, 7, 8, 8])
   for _ in 0..3 { federation.meet([0, 1, 2, 3]) }
-  expect federation.confirmed() == [none, none, none, none]
+  expect confirmed(federation) == [none, none, none, none]
 }
 
 test "a dropped packet isn't heard" {

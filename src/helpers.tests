@@ -1,6 +1,9 @@
-// Builds trust setups for the tests.
+// Builds trust setups and faults for the tests, and reads off their results.
+import ./federation { Federation }
 import ./group { Chapter, Group }
 import ./model
+import ./node { Proposal }
+import ./simulation { Faults, Loss }
 import ./trust { Trust }
 
 // Takes each chapter's slices, as lists of peers.
@@ -26,4 +29,18 @@ pub fn three_of_four() -> Trust {
 // Turns the model's slices into the program's.
 pub fn trust_from_model(slices: model.Slices) -> Trust {
   trust_of(slices.map(own => own.map(peers => peers.map(peer => Chapter(peer)))))
+}
+
+// Takes each chapter that crashes, with its tick.
+pub fn crashing(crashes: [(Chapter, Int)], loss: Loss = 0) -> Faults {
+  var faults = Faults { loss }
+  for (id, tick) in crashes { faults.crash_ticks[id] = tick }
+  faults
+}
+
+// What each of the council's chapters has confirmed.
+pub fn confirmed(federation: Federation) -> List<Proposal?> {
+  federation.nodes
+    .filter(node => federation.council.trust.has_chapter(node.id))
+    .map(node => node.confirmation?.proposal)
 }

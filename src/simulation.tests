@@ -1,5 +1,5 @@
 import ./group { max_chapters }
-import ./helpers { three_of_four, trust_from_model, trust_of }
+import ./helpers { crashing, three_of_four, trust_from_model, trust_of }
 import ./model
 import ./stuck
 
@@ -147,9 +147,7 @@ test "a run that starts later is the same run, with those that crashed before it
 test "a vote that was sent just before a crash still counts" {
   // Chapter 0 needs 1, which crashes with its vote still on the way.
   council = Council(trust_of([[[1]], [[0]]]))
-  var faults = Faults {}
-  faults.crash_ticks[1] = 1
-  finished = run(council, unanimous(), faults, random.new(each(0..10)))
+  finished = run(council, unanimous(), crashing([(1, 1)]), random.new(each(0..10)))
   expect finished.federation.nodes[0].stance().accepted == 0
   expect finished.federation.nodes[1].stance().accepted is none
   expect finished.confirmers(0) == []
