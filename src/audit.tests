@@ -41,17 +41,13 @@ fn expect_true_ballots(
   var held: List<Replay> = [first]
   for fallback in question.fallbacks {
     if held.any(ballot => ballot.is_decided()) { break }
-    rival = question.proposals.first_where(proposal => {
-      proposal != fallback.proposal and held.any(ballot => ballot.leaves_in_doubt(proposal))
-    })
-
     if is_unanimous(question, fallback) {
       if first_acceptance_against(held, fallback.proposal) is some((name, accepted)) {
         expect blocks.next().trim_end()
           == "No ballot on {fallback.proposal}: {name} has already accepted {accepted}."
         continue
       }
-    } else if rival is some(doubted) {
+    } else if first_doubt_against(held, fallback.proposal) is some(doubted) {
       expect_true_skip(held, fallback.proposal, doubted, blocks.next().trim_end())
       continue
     }
@@ -87,6 +83,13 @@ fn first_acceptance_against(held: [Replay], proposal: Str) -> (Text, Text)? {
   }
 
   none
+}
+
+// The first other proposal in the file that any ballot left in doubt.
+fn first_doubt_against(held: [Replay], proposal: Str) -> Text? {
+  held[0].question.proposals.first_where(other => {
+    other != proposal and held.any(ballot => ballot.leaves_in_doubt(other))
+  })
 }
 
 fn acceptances(held: [Replay]) -> List<Text> {

@@ -7,47 +7,51 @@ import ../model
 import ../samples { Sample, majority_sample, random_sample }
 import ../simulation { Loss }
 
-// Returns the options for some random crashes, and each chapter's tick.
-fn random_crashes(sample: Sample, edit rng: random.Rng, chance: F64 = 0.2) -> (Text, List<Int?>) {
-  var options = "", crash_ticks = List<Int?>()
+// The same crashes, as the command's options and as each chapter's tick.
+data Crashes { options: Text = "", ticks: List<Int?> = [] }
+
+fn random_crashes(sample: Sample, edit rng: random.Rng, chance: F64 = 0.2) -> Crashes {
+  var crashes = Crashes {}
   for name in sample.names {
     var tick: Int? = if rng.chance(chance) { rng.below(15) } else { none }
     if tick is none and rng.chance(0.05) { tick = rng.between(15, 50) }  // For further ballots.
-    if tick is some(due) { options.add(" --crash {name}@{due}") }
-    crash_ticks.push(tick)
+    if tick is some(due) { crashes.options.add(" --crash {name}@{due}") }
+    crashes.ticks.push(tick)
   }
 
-  (options, crash_ticks)
+  crashes
 }
 
-// Runs a random council with random crashes, audits all that's printed, and returns it.
-fn audited_run(seed: Int, loss: Loss) -> Text {
-  var rng = random.new(seed)
-  sample = random_sample(edit rng)
-  (crashes, crash_ticks) = random_crashes(sample, edit rng)
-  options = "--seed {seed} --loss {loss}{crashes}"
-  outcome = ratify(sample.text, "{options} --trace")
+// Runs the council, audits all that's printed, and returns it.
+fn audited_run(sample: Sample, crashes: Crashes, seed: Int, loss: Loss) -> Text {
+  outcome = ratify(sample.text, "--seed {seed} --loss {loss}{crashes.options} --trace")
   expect outcome.stderr == ""
   if model.has_disjoint_quorums(sample.slices) {
     expect outcome.exit_code == 1
     audit.expect_true_rejection(sample, outcome.stdout)
   } else {
     expect outcome.exit_code == 0
-    audit.expect_true_report(sample, crash_ticks, outcome.stdout)
+    audit.expect_true_report(sample, crashes.ticks, outcome.stdout)
   }
 
   outcome.stdout
 }
 
+fn audited_random_run(seed: Int, loss: Loss) -> Text {
+  var rng = random.new(seed)
+  sample = random_sample(edit rng)
+  audited_run(sample, random_crashes(sample, edit rng), seed, loss)
+}
+
 test "what's printed for a random council keeps the spec's rules" (seed: Int, loss: Loss)
     with scenarios {
-  _ = audited_run(seed, loss)
+  _ = audited_random_run(seed, loss)
 }
 
 // Some kinds of line are rare, so this runs enough councils to be sure of auditing each.
 test "the audit meets every kind of line" with scenarios {
   var printed = ""
-  for seed in 0..400 { printed.add(audited_run(seed, 20)) }
+  for seed in 0..400 { printed.add(audited_random_run(seed, 20)) }
   for wording in [
     "Trust is rejected",
     "by blocking set",
@@ -78,10 +82,8 @@ test "the reason that's given for a skip is true, and is enough to skip that fal
   for seed in 0..500 {
     var rng = random.new(seed)
     sample = majority_sample(edit rng)
-    (crashes, crash_ticks) = random_crashes(sample, edit rng, 0.7)
-    stdout = ratify(sample.text, "--seed {seed} --loss {rng.below(60)}{crashes} --trace").stdout
-    audit.expect_true_report(sample, crash_ticks, stdout)
-    reports.push(stdout)
+    crashes = random_crashes(sample, edit rng, 0.7)
+    reports.push(audited_run(sample, crashes, seed, rng.below(60)))
   }
 
   for wording in ["can't rule out", "Ballot 2"] {
@@ -107,7 +109,7 @@ test "in any order, each question prints what it would in a file of its own" (se
   var rng = random.new(seed)
   var sample = random_sample(edit rng)
   while model.has_disjoint_quorums(sample.slices) { sample = random_sample(edit rng) }
-  options = "--seed {seed} --loss {loss}{random_crashes(sample, edit rng).0} --trace"
+  options = "--seed {seed} --loss {loss}{random_crashes(sample, edit rng).options} --trace"
   parts = sample.text.split_text("question ").list()
   var questions = parts[1..].map(rest => "question {rest}")
   rng.shuffle(edit questions)
