@@ -1,4 +1,4 @@
-// All the nodes that are voting on one question, and the messages between them.
+// All the nodes that are voting in one ballot, and the messages between them.
 //
 // The methods are the steps that a run is made of, and the claims hold after any steps in any
 // order. That covers the faults too: a message is lost if it's never delivered, and a node has

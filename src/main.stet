@@ -3,7 +3,7 @@ import cli
 import io
 import random
 import system
-import ./agenda { Agenda, Question }
+import ./agenda { Agenda, Question, parse }
 import ./ballots { Ballots }
 import ./council { Council }
 import ./group { max_chapters }
@@ -34,26 +34,26 @@ fn main() -> u8 {
 
   options = cli.read<Options>("ratify") catch e { return cli.report(e) }
   text = io.read_text(options.file.path()) catch e { return complain(exit_bad_input, "{e}") }
-  business = agenda.parse(text) catch e { return complain(exit_bad_input, e.message()) }
-  crash_ticks = read_crashes(business, options.crashes) catch e {
+  agenda = parse(text) catch e { return complain(exit_bad_input, e.message()) }
+  crash_ticks = read_crashes(agenda, options.crashes) catch e {
     return complain(exit_bad_input, "--crash: {e.message}")
   }
 
   faults = Faults { loss: options.loss, crash_ticks }
-  run(business, faults, options) catch e {
+  run(agenda, faults, options) catch e {
     complain(exit_output_lost, "the output is incomplete: {e}")
   }
 }
 
 type BadCrash { message: Text }
 
-fn read_crashes(business: Agenda, crashes: [Text]) -> CrashTicks fails BadCrash {
+fn read_crashes(agenda: Agenda, crashes: [Text]) -> CrashTicks fails BadCrash {
   var ticks: CrashTicks = [none; max_chapters]
   for crash in crashes {
     (name, digits) = crash.cut('@')
     tick = digits?.parse_digits(10)
       else fail BadCrash { message: "expected CHAPTER@TICK, as in alps@5" }
-    id = business.chapter_named(name)
+    id = agenda.chapter_named(name)
       else fail BadCrash { message: "there's no chapter called {name}" }
     if ticks[id] is not none { fail BadCrash { message: "{name} can only crash once" } }
     ticks[id] = tick
@@ -62,26 +62,26 @@ fn read_crashes(business: Agenda, crashes: [Text]) -> CrashTicks fails BadCrash 
   ticks
 }
 
-fn run(business: Agenda, faults: Faults, options: Options) -> u8 fails io.Error {
-  council = Council(business.trust) catch split {
-    io.with_stdout(print => print(report.rejection(business, split)))
+fn run(agenda: Agenda, faults: Faults, options: Options) -> u8 fails io.Error {
+  council = Council(agenda.trust) catch split {
+    io.with_stdout(print => print(report.rejection(agenda, split)))
     return exit_rejected
   }
 
   io.with_stdout(print => {
-    print(report.approval(business))
-    for title, question in business.questions {
+    print(report.approval(agenda))
+    for title, question in agenda.questions {
       // Each question starts from the same seed, so that it can be studied in a file of its own.
       var ballots = Ballots(council, question, faults, random.new(options.seed))
       print(report.question_heading(title))
-      print(latest_ballot(business, question, ballots, options))
+      print(latest_ballot(agenda, question, ballots, options))
       while ballots.take_fallback() is some(turn) {
         match turn {
           :held(proposal) => {
             print(report.ballot_heading(question, proposal, ballots))
-            print(latest_ballot(business, question, ballots, options))
+            print(latest_ballot(agenda, question, ballots, options))
           }
-          :skipped(proposal, reason) => print(report.skipped(business, question, proposal, reason))
+          :skipped(proposal, reason) => print(report.skipped(agenda, question, proposal, reason))
         }
       }
     }
@@ -90,13 +90,9 @@ fn run(business: Agenda, faults: Faults, options: Options) -> u8 fails io.Error 
   0
 }
 
-fn latest_ballot(business: Agenda, question: Question, ballots: Ballots, options: Options) -> Text {
-  results = report.results(business, question, ballots)
-  if options.trace {
-    results + report.timeline(business, question, ballots.latest)
-  } else {
-    results
-  }
+fn latest_ballot(agenda: Agenda, question: Question, ballots: Ballots, options: Options) -> Text {
+  results = report.results(agenda, question, ballots)
+  if options.trace { results + report.timeline(agenda, question, ballots.latest) } else { results }
 }
 
 fn complain(exit_code: u8, message: Str) -> u8 {

@@ -1,4 +1,4 @@
-// The rules that one chapter's node follows on one question: vote, accept, confirm. A node starts
+// The rules that one chapter's node follows in one ballot: vote, accept, confirm. A node starts
 // out knowing only its own slices, and learns everything else from messages.
 import ./group { Chapter, Group, group_where, max_chapters }
 import ./trust { Trust, has_nobody_to_spare, intersect, is_least_blocking_set, is_quorum }
@@ -199,7 +199,7 @@ fn View.accept_by_quorum(self, id: Chapter) -> Acceptance? {
 fn View.accept_by_blocking(self, id: Chapter) -> Acceptance? {
   claim if result is some(found) { may_accept(self, id, found.proposal, found.grounds) }
 
-  // No blocking group is overlooked.
+  // No blocking set is overlooked.
   claim if result is none {
     every proposal: Proposal {
       every group: Group { not may_accept(self, id, proposal, :blocking(group)) }

@@ -31,7 +31,7 @@ test "a node accepts once a quorum has voted with it, and confirms once a quorum
   expect node.try_accept() is none and node.try_confirm() is none
 }
 
-test "a node comes round when a blocking group accepts, but not when it only votes" {
+test "a node comes round when a blocking set accepts, but not when it only votes" {
   var node = first_node(each(cobblestone, none))
   for peer in 1..4 { node.hear_from(peer, Stance { vote: sett }) }
   node.hear_from(1, Stance { vote: sett, accepted: sett })

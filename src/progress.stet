@@ -1,9 +1,7 @@
 // The proof that votes get through: if nobody crashes, every chapter confirms what a quorum voted
 // for. There's no code here.
 import ./council { Council }
-import ./federation {
-  Federation, all_voted, have_all_accepted, confirmations_are_backed, is_at_rest, won_a_quorum,
-}
+import ./federation { Federation, all_voted, have_all_accepted, is_at_rest, won_a_quorum }
 import ./group { Chapter, Group, group_where }
 import ./node { Proposal, all_accepted, is_idle, may_accept, may_confirm }
 import ./trust { Trust, intersect, is_blocking_set, is_in_council, is_quorum, is_subset }

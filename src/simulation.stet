@@ -4,9 +4,7 @@ part proofs/simulation
 
 import random
 import ./council { Council }
-import ./federation {
-  Federation, agree_apart_from, are_idle, has_no_news, is_at_rest, won_a_quorum,
-}
+import ./federation { Federation, agree_apart_from, are_idle, has_no_news, is_at_rest }
 import ./group { Chapter, Group, group_where, max_chapters }
 import ./history { Event, History, has_accepted, has_confirmed, has_voted }
 import ./node { Confirmation, Node, Proposal, Stance, Votes, is_idle }

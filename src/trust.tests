@@ -31,7 +31,7 @@ test "trust is incomplete if a slice names a chapter that has none" {
   expect not trust_of([[[1], [2]], [[0]]]).is_complete()
 }
 
-test "a blocking group has a member in every slice" {
+test "a blocking set has a member in every slice" {
   expect three_of_four().is_blocked_by(0, Group.of([1, 2]))
   expect not three_of_four().is_blocked_by(0, Group.of([1]))
   expect not three_of_four().is_blocked_by(9, Group.of([1, 2]))
