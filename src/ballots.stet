@@ -6,14 +6,15 @@ import random
 import ./agenda { Fallback, Question }
 import ./council { Council }
 import ./doubt { Doubt, adds_the_doubts, is_kept_or_crowded_out, puts_in_doubt, with_doubts }
+import ./federation { have_confirmed }
 import ./group { Chapter, Group, max_chapters }
 import ./node { Proposal, Votes }
-import ./progress { have_confirmed, is_everyone, only_the_winner_is_accepted }
+import ./proofs/progress { only_the_winner_is_accepted }
 import ./simulation {
   Faults, Run, has_a_quorums_votes, has_only_voted_results, have_confirmed_any_winner, is_up,
   knows_who_is_up,
 }
-import ./trust { Trust, has_nobody_to_spare, is_in_council, is_quorum }
+import ./trust { Trust, has_nobody_to_spare, is_everyone, is_in_council, is_quorum }
 
 // The proposal that each chapter has accepted, if any.
 type AcceptedProposals = [Proposal?; max_chapters]

@@ -137,6 +137,12 @@ pub spec fn have_all_accepted(nodes: [Node], group: Group, proposal: Proposal) -
   }
 }
 
+pub spec fn have_confirmed(federation: Federation, group: Group, proposal: Proposal) -> Bool {
+  every id: Chapter {
+    if group.has(id) { federation.nodes[id].confirmation?.proposal == proposal }
+  }
+}
+
 // Contradictory proposals are never both confirmed.
 pub proof fn confirmations_agree(federation: Federation, one: Chapter, other: Chapter) {
   claim if federation.nodes[one].confirmation is some(first)

@@ -4,12 +4,14 @@ part proofs/simulation
 
 import random
 import ./council { Council }
-import ./federation { Federation, agree_apart_from, are_idle, has_no_news, is_at_rest }
+import ./federation {
+  Federation, agree_apart_from, are_idle, has_no_news, have_confirmed, is_at_rest,
+}
 import ./group { Chapter, Group, group_where, max_chapters }
 import ./history { Event, History, has_accepted, has_confirmed, has_voted }
 import ./node { Confirmation, Node, Proposal, Stance, Votes, is_idle }
-import ./progress { have_confirmed, is_everyone, winner_is_confirmed }
-import ./trust { Trust, is_in_council, is_quorum }
+import ./proofs/progress { winner_is_confirmed }
+import ./trust { Trust, is_everyone, is_in_council, is_quorum }
 
 const max_delay = 5        // A message takes from one tick to this many.
 const resend_interval = 5  // A node repeats itself this often, since it can't tell what was lost.

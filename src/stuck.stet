@@ -1,12 +1,13 @@
 // Explains why a chapter that's still running ended a run with nothing confirmed.
+part proofs/stuck
+
 import ./federation { Federation, is_at_rest, won_a_quorum }
 import ./group { Chapter, Group, group_where, max_chapters }
 import ./node { Proposal }
-import ./progress {
-  accepting_quorum_confirms, everyone_is_a_quorum, is_everyone, only_the_winner_is_accepted,
-  winner_is_confirmed,
+import ./proofs/progress {
+  accepting_quorum_confirms, everyone_is_a_quorum, only_the_winner_is_accepted, winner_is_confirmed,
 }
-import ./trust { is_quorum, is_subset }
+import ./trust { is_everyone, is_quorum, is_subset }
 
 pub type Reason =
   | no_running_quorum  // Every quorum that the chapter is in has a crashed member.
@@ -88,35 +89,4 @@ spec fn is_running_quorum(
   quorum: Group,
 ) -> Bool {
   is_quorum(federation.council.trust, quorum) and is_subset(quorum, running) and quorum.has(id)
-}
-
-proof fn only_a_crash_holds_up_a_winner(
-  federation: Federation,
-  running: Group,
-  id: Chapter,
-  quorum: Group,
-) {
-  require is_won(federation), is_running_quorum(federation, running, id, quorum)
-  claim if is_at_rest(federation, running) and federation.nodes[id].confirmation is none {
-    not is_everyone(federation.council.trust, running) and any peer: Chapter {
-      quorum.has(peer) and federation.nodes[peer].stance().accepted is none
-    }
-  }
-
-  if not is_at_rest(federation, running) { return }
-  prove every winner: Proposal {
-    if won_a_quorum(federation.council.trust, federation.nodes, winner)
-        and (is_everyone(federation.council.trust, running) or every peer: Chapter {
-          if quorum.has(peer) { federation.nodes[peer].stance().accepted is not none }
-        }) {
-      federation.nodes[id].confirmation is not none
-    }
-  } by {
-    if is_everyone(federation.council.trust, running) {
-      winner_is_confirmed(federation, running, winner)
-    } else {
-      only_the_winner_is_accepted(federation, winner)
-      accepting_quorum_confirms(federation, running, quorum, id, winner)
-    }
-  }
 }

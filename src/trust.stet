@@ -10,6 +10,11 @@ pub fn Trust.empty() -> Trust { Trust { slices: List.filled(max_chapters, List<G
 // The council is the chapters that have slices, which may be fewer than ten.
 pub spec fn is_in_council(trust: Trust, id: Chapter) -> Bool { trust.slices[id].size > 0 }
 
+// The group is the whole council.
+pub spec fn is_everyone(trust: Trust, group: Group) -> Bool {
+  every id: Chapter { group.has(id) == is_in_council(trust, id) }
+}
+
 // The spec's definition: a quorum isn't empty, and contains a full slice for each of its members.
 pub spec fn is_quorum(trust: Trust, group: Group) -> Bool {
   (any member: Chapter { group.has(member) }) and every member: Chapter {

@@ -1,21 +1,12 @@
 // The proof that votes get through: if nobody crashes, every chapter confirms what a quorum voted
-// for. There's no code here.
-import ./council { Council }
-import ./federation { Federation, all_voted, have_all_accepted, is_at_rest, won_a_quorum }
-import ./group { Chapter, Group, group_where }
-import ./node { Proposal, all_accepted, is_idle, may_accept, may_confirm }
-import ./trust { Trust, intersect, is_blocking_set, is_in_council, is_quorum, is_subset }
-
-// The group is the whole council.
-pub spec fn is_everyone(trust: Trust, group: Group) -> Bool {
-  every id: Chapter { group.has(id) == is_in_council(trust, id) }
+// for. Several modules' proofs use these lemmas, so they have a module of their own.
+import ../council { Council }
+import ../federation {
+  Federation, all_voted, have_all_accepted, have_confirmed, is_at_rest, won_a_quorum,
 }
-
-pub spec fn have_confirmed(federation: Federation, group: Group, proposal: Proposal) -> Bool {
-  every id: Chapter {
-    if group.has(id) { federation.nodes[id].confirmation?.proposal == proposal }
-  }
-}
+import ../group { Chapter, Group, group_where }
+import ../node { Proposal, all_accepted, is_idle, may_accept, may_confirm }
+import ../trust { intersect, is_blocking_set, is_everyone, is_quorum, is_subset }
 
 pub proof fn winner_is_confirmed(federation: Federation, everyone: Group, proposal: Proposal) {
   require is_everyone(federation.council.trust, everyone), is_at_rest(federation, everyone)
