@@ -1,8 +1,16 @@
 # ratify
 
-Simulates federated voting among up to ten chapters of a mapping council. There's no central list of
-voters. Each chapter lists its *slices*, the sets of peers whose agreement would convince it, and a
-*quorum* is a group that contains a slice for each of its members. Over a lossy network, a chapter:
+ratify lets a mapping council rehearse a federated vote among up to ten chapters. You write down whom
+each chapter trusts and how it would vote, and ratify simulates that vote on a network that loses
+messages. The council learns:
+
+- whether its choices of trust are safe, or would let two separate groups ratify opposite things;
+- which proposal would be confirmed, and whose agreement would convince each chapter;
+- why a vote would get stuck, and what would change if some chapters' servers crashed.
+
+There's no central list of voters. Each chapter lists its *slices*, the sets of peers whose agreement
+would convince it, and a *quorum* is a group that contains a slice for each of its members. In a
+ballot, a chapter:
 
 1. **votes** for at most one of a question's competing proposals;
 2. **accepts** a proposal once a quorum that it's in has voted for it or accepted it, or once a
@@ -13,12 +21,12 @@ If nobody confirms, the question's *fallbacks* get [further ballots](#further-ba
 
 ## Running it
 
+From this folder, build the program and give it a council's file:
+
     stet build -o tmp/ratify
     tmp/ratify examples/council.txt
-    tmp/ratify examples/council.txt --loss 50 --seed 7 --crash delta@3 --trace
-    tmp/ratify examples/split.txt
 
-The first run prints:
+[That file](examples/council.txt) has six chapters and two questions, and the run prints:
 
     Trust is sound: 6 chapters, and no two quorums are disjoint.
 
@@ -42,7 +50,21 @@ The first run prints:
       isles    footway=sidewalk   stuck: no quorum voted the same way
     Nothing was confirmed. Settled at tick 10, with 14 of 90 messages lost.
 
-The last is rejected, and shows two quorums that share no chapter.
+A quorum voted for `surface=sett`, so every chapter confirms it, even delta, which voted against it,
+and isles, which abstained. The vote on sidewalks is split, so nothing is confirmed. A *tick* is one
+step of the simulated clock.
+
+If two quorums share no chapter, the trust is rejected and no vote is held. So
+`tmp/ratify examples/split.txt` prints:
+
+    Trust is rejected: these two quorums share no chapter, so they could disagree.
+      {alps, baltic}
+      {coast, delta}
+
+The options choose what goes wrong. This run loses half of the messages, crashes delta, and lists
+every step:
+
+    tmp/ratify examples/council.txt --loss 50 --seed 7 --crash delta@3 --trace
 
 | Option | What it does |
 |-|-|
@@ -50,6 +72,25 @@ The last is rejected, and shows two quorums that share no chapter.
 | `--crash CHAPTER@TICK` | Stops a chapter for good, as that tick begins. Votes are cast in a ballot's first tick. Can be repeated. |
 | `--seed N` | Chooses which messages are lost or late. It's 1 by default. |
 | `--trace` | Also lists each vote, acceptance, confirmation and crash, with the group behind it. |
+
+The exit code is 0 after a vote, even a stuck one, 1 if the trust is rejected, 2 for a mistake in
+the file or the options, and 3 if the report couldn't be written. A closed pipe, as after `| head`,
+ends it quietly with 141.
+
+## Reading the report
+
+Chapters keep repeating themselves, and a ballot ends only when no message could help. So loss slows
+a vote down, but only a crash or the lack of a quorum's votes leaves it stuck. A stuck chapter's row
+gives the first of these reasons that applies:
+
+| Reason | What it means |
+|-|-|
+| `each of its quorums has a crashed chapter` | The running chapters make no quorum that has this one in it. |
+| `no quorum voted the same way` | No proposal got the votes of a whole quorum. |
+| `crashes keep {…} from accepting` | A proposal got those votes, but this chapter is left waiting for the ones named. |
+
+Each group that's shown has *nobody to spare*, which means that no smaller part of it would do. A
+chapter's quorum has that chapter in it, so chapters may show different quorums for one result.
 
 A chapter that accepted a proposal and got no further has the group behind that in its row:
 
@@ -61,15 +102,8 @@ so:
 
     The crash of coast at tick 25 came too late to happen.
 
-Nodes keep repeating themselves, and a ballot ends only when no message could help. So loss slows a
-vote down, but only a crash or the lack of a quorum's votes leaves it stuck.
-
 A question prints the same wherever it is in the file, and whatever else is asked. So you can copy
 it, with the chapters, into a file of its own to study it.
-
-The exit code is 0 after a vote, even a stuck one, 1 if the trust is rejected, 2 for a mistake in
-the file or the options, and 3 if the report couldn't be written. A closed pipe, as after `| head`,
-ends it quietly with 141.
 
 ## The file
 
@@ -149,90 +183,67 @@ running or crashed:
 
 ## What's proved
 
-A group has *nobody to spare* if no smaller part of it would do. For all slices and votes, and any
-order in which messages arrive or are lost and chapters crash:
+`stet prove` proves these five guarantees for all slices and votes, and for any order in which
+messages arrive or are lost and chapters crash.
 
-- Trust is rejected exactly when it has two disjoint quorums, and the two that come with the
-  rejection are such a pair, with nobody to spare. A vote can only be held under trust that has
-  passed.
-- Across all of a question's ballots, no two different proposals are ever accepted or confirmed.
-- If nobody crashes and ballot 1 is stuck, every chapter confirms the first fallback that a whole
-  quorum voted for or would settle for, if there is one.
-- Fallbacks are taken in order, until some chapter has confirmed. An ordinary one is skipped exactly
-  when another proposal is in doubt. A unanimous one is skipped exactly when another proposal has
-  been accepted. No ballot clears a doubt.
-- An ordinary fallback's skip names another proposal, and a quorum that put it in doubt. That quorum
-  contains a full slice for each of its members, and has nobody to spare.
-- A unanimous fallback's skip names another proposal, and the first chapter in the file that
-  accepted it in any earlier ballot.
-- A further ballot begins on the tick after the last one settled. The chapters that crashed earlier
-  are absent. A running chapter votes exactly when it's on the fallback's line, voted for the
-  proposal in ballot 1 or accepted it earlier.
-- The simulator knows which ballot is a question's last, so a crash that it calls too late can't
-  happen in a later one.
+1. **Unsafe trust is always caught.** Trust is rejected exactly when it has two disjoint quorums, and
+   the two that come with the rejection are such a pair. A vote can only be held under trust that
+   has passed.
+2. **A question never gets two answers.** Across all of its ballots, no two different proposals are
+   ever accepted or confirmed.
+3. **Every result has a real quorum behind it.** Nothing is accepted or confirmed unless a whole
+   quorum voted for it in that ballot. The quorum that comes with a confirmation contains a full
+   slice for each of its members, and all of them had accepted the proposal.
+4. **Lost messages alone never leave a vote stuck.** If a ballot ends and nobody has crashed, every
+   chapter has confirmed what a quorum voted for. If nobody crashes and ballot 1 is stuck, every
+   chapter confirms the first fallback that a whole quorum voted for or would settle for, if there
+   is one.
+5. **The reasons are true.** A stuck chapter gets the first reason that applies to it. A fallback is
+   skipped exactly when the rules above say so, and the doubt or acceptance that it names is real.
 
-And within each ballot:
+The proofs also cover the steps along the way. Each chapter votes as the file and the rules say,
+takes nothing back within a ballot, and does nothing once it has crashed. The trace has each vote,
+acceptance and confirmation that was made, and no others, and each group in it justifies its step
+with nobody to spare. A ballot ends only when no message could take a running chapter further. A
+crash happens in the ballot that covers its tick, and one that's called too late can't happen in a
+later ballot. `stet prove --list-claims` lists every claim.
 
-- Each chapter votes as the file and the rule above say, unless it's down from the first tick.
-  Nothing is accepted or confirmed unless a whole quorum voted for it.
-- A quorum behind an acceptance or a confirmation contains a full slice for each of its members, and
-  has the chapter in it, with nobody else to spare. For an acceptance, each member had already voted
-  for the proposal or accepted it. For a confirmation, each had already accepted it.
-- A blocking set has a member in each of the chapter's slices, with nobody to spare, and all of its
-  members had already accepted the proposal.
-- The trace has each vote, acceptance and confirmation that was made, and no others.
-- If a chapter accepted, the acceptance for its row is the one in the trace, with the same group.
-- No chapter takes back or changes a vote, an acceptance or a confirmation.
-- A chapter crashes only at its chosen tick, and from that tick on it doesn't vote, accept or
-  confirm.
-- A crash that's due before the ballot leaves its chapter absent. One that's due during it, up to
-  the tick of settling, happens in it. Any later one is still to come.
-- A chapter learns what a message tells it. When it tries to accept or confirm, it overlooks no
-  quorum or blocking set in what it has heard.
-- With no loss, what a chapter sends goes out to all the others, and is due in 1 to 5 ticks. At any
-  loss, each message that's counted as sent is either counted as lost or put on its way.
-- When a ballot ends, no message that's on its way, or that a running chapter could send, would take
-  any running chapter further.
-- When a ballot ends and nobody has crashed, every chapter has confirmed what a quorum voted for.
-- The reason that's chosen for a stuck vote is true. Crashes are only blamed if somebody crashed.
-
-The compiler also checks that the program reads no clock and no random numbers but the seed's.
-
-### Where the proofs stop
+The proofs have these limits:
 
 - They start from the slices, votes, fallbacks and crash ticks as they were read, and end at the
-  results before those are put into words. That the command goes through all of a question's
-  fallbacks, and prints each ballot, is only tested.
-- They know chapters and proposals by number, and cover one question at a time. Telling that a name
-  repeats an earlier one is only tested, and so is that one question doesn't affect another. Nothing
-  checks whether different questions confirm opposite answers.
-- They don't say that a ballot ends, or that it can't panic. Indexes and sums that the compiler
-  can't prove safe are checked at run time.
-- To the proofs, the council is the chapters that have slices. That slices name no others is checked
-  on every run. That the file's reader gives each chapter its slices is only tested.
-- That each vote is for one of its question's proposals is checked on every run too.
+  results before those are put into words.
+- They cover one question at a time. Nothing checks whether different questions confirm opposite
+  answers.
 - They take it that chapters follow the rules until they crash. Chapters that lie aren't simulated.
+- They don't say that a ballot ends, or that the program can't panic. Every run checks that slices
+  name only the council's chapters, that each vote is for one of its question's proposals, and any
+  index or sum that the compiler can't prove safe.
 
 ## What's only tested
 
-- Reading the file and the options. Random files, with thresholds, abstentions, fallbacks and
-  several questions, are compared with what they were meant to say. Slips on a proposal's line,
-  mistyped first words, blank names and names that print alike are drawn at random too. Unprintable
-  characters are tried at every position of a file, and long files are timed.
-- Putting the results into words. For random councils and crashes, the printed trace is replayed
-  against a separate model, and each heading, row, stuck reason, count of confirmations and skipped
-  ballot has to match it.
-- That a further ballot runs just as a first one would, only later.
-- That an ordinary fallback's skip names the first of the other proposals in doubt, with a quorum
-  from the first ballot that put it there.
-- That the trace has each crash and no step twice, and that each crash is printed exactly once
-  outside the trace: in its row in the ballot where it happened, and otherwise as too late, after
-  the last ballot's summary.
-- That a blocking set is trimmed from the last chapter to the first, which decides between sets that
-  each have nobody to spare.
-- That nodes keep sending, so that a ballot ends, up to the largest council at 99% loss.
-- How often nodes send and how many messages are lost, on a few fixed runs.
-- That the same file, options and seed give the same output.
-- That each question prints what it would in a file of its own, for random councils, crashes and
-  orders of questions.
-- The exit codes.
+`stet test --scripts` runs the tests, which are all that checks the following.
+
+- **The file and the options are read correctly.** Random files are compared with what they were
+  meant to say. The tests also try mistyped lines, blank and repeated names, unprintable characters
+  and very long files, and they check the exit codes.
+- **The report says what happened.** For random councils and crashes, the printed trace is replayed
+  against a separate model. Each heading, row, stuck reason, count of confirmations and skip has to
+  match it. No ballot may be missing, no step may be traced twice, and each crash has to show exactly
+  once outside the trace.
+- **Ballots end.** This is tried up to the largest council, at 99% loss. How often chapters send, and
+  how many messages are lost, are checked on a few fixed runs.
+- **Runs repeat.** The same file, options and seed give the same output, and each question prints
+  what it would in a file of its own. A further ballot runs just as a first one would, only later.
+  The compiler does check that the program reads no clock, and no random numbers but the seed's.
+- **The right one of several true answers is shown.** [NOTES.md](NOTES.md) says which blocking set a
+  chapter names, and which doubt a skip names, when more than one would do.
+
+## Where the code is
+
+src/main.stet is the command. It reads the file with agenda.stet, checks the trust with council.stet,
+takes each question through ballots.stet, and prints with report.stet. simulation.stet runs one
+ballot, and node.stet has the rules that each chapter follows in it.
+
+Claims stand beside the code that they're about, and the lemmas that prove them are in src/proofs/.
+A module's tests are in the .tests file beside it. The tests of the whole command are in
+src/command/, with a file for each subject, and the scripts in test/ try the built program.
