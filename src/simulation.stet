@@ -163,6 +163,7 @@ pub fn run(council: Council, votes: Votes, faults: Faults, rng: random.Rng, star
   state.cast(votes)
   state.take_turns(running)
   while not state.is_settled() {
+    // Between ticks, each crash that was due has happened, and each node has done all that it can.
     invariant start == state.start <= state.tick and knows_who_is_up(state)
     invariant are_idle(state.federation, state.running)
 
