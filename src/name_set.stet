@@ -22,13 +22,8 @@ pub fn looks_blank(name: Str) -> Bool {
 // spaces next to = or ?, and how an accent was typed. Unlike unicode.name_key it keeps case, since
 // FIXME and fixme are rival tags.
 pub fn reading(name: Str) -> Text {
-  var visible = ""
-  for c in name.chars {
-    if not unicode.is_default_ignorable(c) { visible.push_char(c) }
-  }
-
   var joined = ""
-  for word in unicode.words(unicode.nfc(visible)) {
+  for word in unicode.words(visible_form(name)) {
     if joined.bytes.last() is some(last) and not signs.has(last) and not signs.has(word[0]) {
       joined.push(' ')
     }
@@ -37,4 +32,14 @@ pub fn reading(name: Str) -> Text {
   }
 
   joined
+}
+
+fn visible_form(name: Str) -> Text {
+  if name.is_ascii() { return name }  // ASCII has no accents, and none of the invisible characters.
+  var visible = ""
+  for c in name.chars {
+    if not unicode.is_default_ignorable(c) { visible.push_char(c) }
+  }
+
+  unicode.nfc(visible)
 }

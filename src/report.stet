@@ -128,7 +128,7 @@ fn late_crashes(agenda: Agenda, run: Run) -> Text {
   lines
 }
 
-fn indented(text: Str) -> Text { text.lines().map(line => "  {line}").join("\n") }
+fn indented(text: Str) -> Text { "  " + text.trim_suffix("\n").replace("\n", "\n  ") }
 
 fn braced(agenda: Agenda, group: Group) -> Text { "\{{listed(agenda, group)}}" }
 
