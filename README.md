@@ -1,16 +1,16 @@
 # ratify
 
-ratify lets a mapping council rehearse a federated vote among up to ten chapters. You write down whom
-each chapter trusts and how it would vote, and ratify simulates that vote on a network that loses
-messages. The council learns:
+ratify lets a mapping council rehearse a federated vote among up to ten chapters. You write down
+whom each chapter trusts and how it would vote, and ratify simulates that vote on a network that
+loses messages. The council learns:
 
 - whether its choices of trust are safe, or would let two separate groups ratify opposite things;
 - which proposal would be confirmed, and whose agreement would convince each chapter;
 - why a vote would get stuck, and what would change if some chapters' servers crashed.
 
-There's no central list of voters. Each chapter lists its *slices*, the sets of peers whose agreement
-would convince it, and a *quorum* is a group that contains a slice for each of its members. In a
-ballot, a chapter:
+There's no central list of voters. Each chapter lists its *slices*, the sets of peers whose
+agreement would convince it, and a *quorum* is a group that contains a slice for each of its
+members. In a ballot, a chapter:
 
 1. **votes** for at most one of a question's competing proposals;
 2. **accepts** a proposal once a quorum that it's in has voted for it or accepted it, or once a
@@ -168,16 +168,16 @@ then on, the ordinary fallbacks for any other proposal are skipped:
 
     No ballot on sidewalk:both=yes: the running chapters can't rule out that quorum {alps, baltic, delta} voted for footway=sidewalk.
 
-Doubt takes no account of a crashed chapter's vote, even one that was heard. That is what "can't rule
-out" means: each member of the quorum either voted for that proposal or has crashed.
+Doubt takes no account of a crashed chapter's vote, even one that was heard. That is what "can't
+rule out" means: each member of the quorum either voted for that proposal or has crashed.
 
-A fallback is *unanimous*, and not ordinary, if every chapter is on its line or on its proposal's own
-line, even those that have crashed. Doubt alone doesn't stop its ballot. That ballot clears no
+A fallback is *unanimous*, and not ordinary, if every chapter is on its line or on its proposal's
+own line, even those that have crashed. Doubt alone doesn't stop its ballot. That ballot clears no
 doubt, and may add its own.
 
-Even so, an acceptance is never overturned. A unanimous fallback is skipped exactly when some chapter
-accepted another proposal in an earlier ballot. The line names the first such chapter in the file,
-running or crashed:
+Even so, an acceptance is never overturned. A unanimous fallback is skipped exactly when some
+chapter accepted another proposal in an earlier ballot. The line names the first such chapter in the
+file, running or crashed:
 
     No ballot on sidewalk=separate: coast has already accepted footway=sidewalk.
 
@@ -186,9 +186,9 @@ running or crashed:
 `stet prove` proves these five guarantees for all slices and votes, and for any order in which
 messages arrive or are lost and chapters crash.
 
-1. **Unsafe trust is always caught.** Trust is rejected exactly when it has two disjoint quorums, and
-   the two that come with the rejection are such a pair. A vote can only be held under trust that
-   has passed.
+1. **Unsafe trust is always caught.** Trust is rejected exactly when it has two disjoint quorums,
+   and the two that come with the rejection are such a pair. A vote can only be held under trust
+   that has passed.
 2. **A question never gets two answers.** Across all of its ballots, no two different proposals are
    ever accepted or confirmed.
 3. **Every result has a real quorum behind it.** Nothing is accepted or confirmed unless a whole
@@ -228,10 +228,10 @@ The proofs have these limits:
   and very long files, and they check the exit codes.
 - **The report says what happened.** For random councils and crashes, the printed trace is replayed
   against a separate model. Each heading, row, stuck reason, count of confirmations and skip has to
-  match it. No ballot may be missing, no step may be traced twice, and each crash has to show exactly
-  once outside the trace.
-- **Ballots end.** This is tried up to the largest council, at 99% loss. How often chapters send, and
-  how many messages are lost, are checked on a few fixed runs.
+  match it. No ballot may be missing, no step may be traced twice, and each crash has to show
+  exactly once outside the trace.
+- **Ballots end.** This is tried up to the largest council, at 99% loss. How often chapters send,
+  and how many messages are lost, are checked on a few fixed runs.
 - **Runs repeat.** The same file, options and seed give the same output, and each question prints
   what it would in a file of its own. A further ballot runs just as a first one would, only later.
   The compiler does check that the program reads no clock, and no random numbers but the seed's.
@@ -240,9 +240,9 @@ The proofs have these limits:
 
 ## Where the code is
 
-src/main.stet is the command. It reads the file with agenda.stet, checks the trust with council.stet,
-takes each question through ballots.stet, and prints with report.stet. simulation.stet runs one
-ballot, and node.stet has the rules that each chapter follows in it.
+src/main.stet is the command. It reads the file with agenda.stet, checks the trust with
+council.stet, takes each question through ballots.stet, and prints with report.stet. simulation.stet
+runs one ballot, and node.stet has the rules that each chapter follows in it.
 
 Claims stand beside the code that they're about, and the lemmas that prove them are in src/proofs/.
 A module's tests are in the .tests file beside it. The tests of the whole command are in
